@@ -1,0 +1,34 @@
+// A gateway that takes pages for hotel room attendants over SNPP (RFC 1861).
+import cli
+import net
+import system
+import tasks
+import server/listener
+import server/saved_state
+import ./state { database }
+import ./talk
+
+data Options is cli.Cli {
+  listen: net.Address,  // where the front desk connects
+  data: cli.File,       // the folder that holds the queue
+}
+
+fn serve(address: net.Address) {
+  has_listened = listener.serve(
+    address.host,
+    address.port,
+    talk.options,
+    port => Console.line("listening on {address.line_with_port(port)}"),
+    connection => talk.handle_connection(edit connection),
+    talk.send_goodbye,
+  )
+  if not has_listened { tasks.quit(1) }
+}
+
+fn main() {
+  system.private_file_modes()  // so that this machine's other users can't read what it saves
+  options = cli.read<Options>("gateway")
+  with saved_state.Store = database.open_in(options.data.path(), saved_state.Options {}) {
+    database.upkeep().run(() => serve(options.listen))
+  }
+}

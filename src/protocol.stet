@@ -1,0 +1,42 @@
+// The words of the Simple Network Paging Protocol (RFC 1861): its commands and our replies.
+import ./page { Message, PagerId }
+
+pub type Command = pager(PagerId) | message(Message) | send | quit
+
+// Why a command was refused. The connection stays open after each of these.
+pub table Refusal   | code: Int | reason: Str {
+  unknown_command   | 500       | "Command not implemented"
+  unwanted_argument | 500       | "That command takes no argument"
+  message_repeated  | 503       | "Message already entered"
+  pager_repeated    | 503       | "Pager already entered"
+  incomplete        | 503       | "Pager ID or message missing, start again"
+  invalid_pager     | 550       | "Invalid pager ID"
+  invalid_message   | 550       | "Invalid message"
+  not_queued        | 554       | "Message failed and nothing was queued, start again"
+}
+
+pub fn Refusal.reply(self) -> Text { "{@code} {@reason}" }
+
+// Only the first four letters of a command count, in either case, so PAGE and pager are the same.
+pub fn parse(line: [u8]) -> Command fails Refusal {
+  words = line.trim()
+  word_end = words.find_where(byte => byte.is_space()) else words.size
+  argument = words[word_end..].trim()
+  match words[..word_end].first_items(4).upper_ascii().utf8_lossy() {
+    "PAGE" => :pager(parse_pager(argument) else fail Refusal.invalid_pager)
+    "MESS" => :message(parse_message(argument) else fail Refusal.invalid_message)
+    "SEND" => without_argument(:send, argument)
+    "QUIT" => without_argument(:quit, argument)
+    else => fail Refusal.unknown_command
+  }
+}
+
+// This keeps a stray line of prose, such as "Send towels up", from acting as a command.
+fn without_argument(take command: Command, argument: [u8]) -> Command fails Refusal {
+  if not argument.is_empty() { fail Refusal.unwanted_argument }
+  command
+}
+
+fn parse_pager(argument: [u8]) -> PagerId? { PagerId.of(try argument.utf8()) }
+
+fn parse_message(argument: [u8]) -> Message? { Message.of(try argument.utf8()) }

@@ -1,0 +1,59 @@
+// Handles one connection. A send is accepted only once its pages are safely on disk.
+import net
+import server/listener
+import server/rules
+import ./draft { Draft }
+import ./page { Order }
+import ./protocol { Refusal }
+import ./state { database }
+
+const max_line_size = 4_096
+
+pub const options: listener.Options = listener.Options { shutdown_timeout: 4s }
+
+// A reply, and whether the connection closes after it.
+type Reply = carry_on(Text) | hang_up(Text)
+
+pub fn handle_connection(edit connection: listener.Connection) {
+  var draft = Draft()
+  connection.send("220 SNPP gateway ready\r\n")
+  loop {
+    connection.mark_idle()  // A shutdown doesn't wait for a connection that is between commands.
+    line = connection.read_line(max_line_size)
+    reply = respond(edit draft, line) catch refusal { Reply.carry_on(refusal.reply()) }
+    match reply {
+      :carry_on(text) => connection.send("{text}\r\n")
+      :hang_up(text) => return connection.send("{text}\r\n")
+    }
+  }
+}
+
+fn respond(edit draft: Draft, line: [u8]) -> Reply fails Refusal {
+  match protocol.parse(line) {
+    :pager(pager) => {
+      draft.set_pager(pager)
+      :carry_on("250 Pager ID accepted")
+    }
+    :message(message) => {
+      draft.set_message(message)
+      :carry_on("250 Message OK")
+    }
+    :send => send(draft.take_order())
+    :quit => :hang_up("221 OK, goodbye")
+  }
+}
+
+fn send(order: Order) -> Reply fails Refusal {
+  database.change(
+    rules.no_caller(),
+    (state, tx) => state.queue(order, tx.new_id(), tx.now),
+  ) catch e {
+    Log.line("can't queue a page: {e}")
+    if e.had_no_effect() { fail Refusal.not_queued }
+    return :hang_up("421 Gateway unavailable, the message may have been queued")
+  }
+
+  :carry_on("250 Message queued")
+}
+
+pub fn send_goodbye(_socket: net.Conn, _reason: listener.EndReason) {}
