@@ -1,25 +1,34 @@
 // A gateway that takes pages for hotel room attendants over SNPP (RFC 1861).
 import cli
+import io
 import net
+import settings
 import system
 import tasks
 import server/listener
 import server/saved_state
+import ./roster { Roster }
 import ./state { database }
 import ./talk
 
 data Options is cli.Cli {
   listen: net.Address,  // where the front desk connects
+  roster: cli.File,     // a line for each pager, with its ID and its attendant
   data: cli.File,       // the folder that holds the queue
 }
 
-fn serve(address: net.Address) {
+fn load_roster(file: Path) -> Roster {
+  text = io.read_text(file) catch e { fail settings.invalid("--roster", "{e}") }
+  roster.parse(text) catch e { fail settings.invalid("--roster", "{e}") }
+}
+
+fn serve(address: net.Address, pagers: Roster) {
   has_listened = listener.serve(
     address.host,
     address.port,
     talk.options,
     port => Console.line("listening on {address.line_with_port(port)}"),
-    connection => talk.handle_connection(edit connection),
+    connection => talk.handle_connection(edit connection, pagers),
     talk.send_goodbye,
   )
   if not has_listened { tasks.quit(1) }
@@ -28,7 +37,8 @@ fn serve(address: net.Address) {
 fn main() {
   system.private_file_modes()  // so that this machine's other users can't read what it saves
   options = cli.read<Options>("gateway")
+  pagers = load_roster(options.roster.path())
   with saved_state.Store = database.open_in(options.data.path(), saved_state.Options {}) {
-    database.upkeep().run(() => serve(options.listen))
+    database.upkeep().run(() => serve(options.listen, pagers))
   }
 }

@@ -1,10 +1,18 @@
 // These tests run the real main on a simulated network, disk and clock.
-import server/scenarios { power_loss, start, stored_rows, write_bytes }
+import server/scenarios { power_loss, run_command, start, stored_rows, write_bytes }
 
 with scenarios
 
+const arguments = "--listen 127.0.0.1:8090 --roster roster.txt --data data"
+const roster_file = "101 maria\n102 jo\n103 sam\n104 maria\n"
+
 fn with_server(scenario: fn()) {
-  scenarios.run(main, settings: ["--listen", "127.0.0.1:8090", "--data", "data"], scenario)
+  scenarios.run(
+    main,
+    settings: arguments.words().list(),
+    files: [("roster.txt", roster_file)],
+    scenario,
+  )
 }
 
 // Sends text on the named connection, which stays open, and returns what arrives within a second.
@@ -51,5 +59,21 @@ test "a refused command leaves the connection and its entries as they were" {
     expect codes("desk", ["MESS Room 12", "MESS Room 14", "2WAY", "PAGE"]) == "250 503 500 550"
     expect codes("desk", ["PAGE 101", "SEND"]) == "250 250"
     expect stored_rows("pages")[0].value.contains("Room 12")
+  })
+}
+
+test "a pager that isn't on the roster is refused" {
+  with_server(() => {
+    expect exchange("desk", "PAGE 999\r\n").ends_with("550 That pager is not on the roster\r\n")
+    expect codes("desk", ["MESS Room 12", "SEND"]) == "250 503"
+    expect queued_count() == 0
+  })
+}
+
+test "the server doesn't start on a bad roster" {
+  scenarios.run(main, autostart: false, files: [("roster.txt", "101 maria\n101 jo\n")], () => {
+    outcome = run_command(arguments)
+    expect outcome.exit_code == 2
+    expect outcome.stderr.contains("line 2: this pager is already listed")
   })
 }

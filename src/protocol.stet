@@ -11,6 +11,7 @@ pub table Refusal   | code: Int | reason: Str {
   pager_repeated    | 503       | "Pager already entered"
   incomplete        | 503       | "Pager ID or message missing, start again"
   invalid_pager     | 550       | "Invalid pager ID"
+  unknown_pager     | 550       | "That pager is not on the roster"
   invalid_message   | 550       | "Invalid message"
   not_queued        | 554       | "Message failed and nothing was queued, start again"
 }

@@ -1,12 +1,13 @@
 // The saved queue of pages, and the rules that every change to it has to follow.
 import server/saved_state
 import server/store
-import ./page { Message, Order, PagerId }
+import ./draft { Order }
+import ./page { Attendant, Message }
 
 // The id of a send, and one of its pagers. So a send can't have two pages for one pager.
 pub type PageKey = (Text, Text)
 
-pub data Page { message: Message, sent_at: Moment }
+pub data Page { attendant: Attendant, message: Message, sent_at: Moment }
 
 pub type State { pub readonly pages: store.Table<PageKey, Page> = store.Table() }
 
@@ -20,5 +21,9 @@ pub State is saved_state.Stored {
 
 // `send_id` comes from `tx.new_id()`.
 pub fn State.queue(edit self, order: Order, send_id: Str, now: Moment) {
-  @pages.insert((send_id, order.pager), Page { message: order.message, sent_at: now })
+  @pages.insert((send_id, order.recipient.pager), Page {
+    attendant: order.recipient.attendant,
+    message: order.message,
+    sent_at: now,
+  })
 }

@@ -2,9 +2,9 @@
 import net
 import server/listener
 import server/rules
-import ./draft { Draft }
-import ./page { Order }
+import ./draft { Draft, Order }
 import ./protocol { Refusal }
+import ./roster { Roster }
 import ./state { database }
 
 const max_line_size = 4_096
@@ -14,13 +14,13 @@ pub const options: listener.Options = listener.Options { shutdown_timeout: 4s }
 // A reply, and whether the connection closes after it.
 type Reply = carry_on(Text) | hang_up(Text)
 
-pub fn handle_connection(edit connection: listener.Connection) {
+pub fn handle_connection(edit connection: listener.Connection, roster: Roster) {
   var draft = Draft()
   connection.send("220 SNPP gateway ready\r\n")
   loop {
     connection.mark_idle()  // A shutdown doesn't wait for a connection that is between commands.
     line = connection.read_line(max_line_size)
-    reply = respond(edit draft, line) catch refusal { Reply.carry_on(refusal.reply()) }
+    reply = respond(edit draft, roster, line) catch refusal { Reply.carry_on(refusal.reply()) }
     match reply {
       :carry_on(text) => connection.send("{text}\r\n")
       :hang_up(text) => return connection.send("{text}\r\n")
@@ -28,10 +28,10 @@ pub fn handle_connection(edit connection: listener.Connection) {
   }
 }
 
-fn respond(edit draft: Draft, line: [u8]) -> Reply fails Refusal {
+fn respond(edit draft: Draft, roster: Roster, line: [u8]) -> Reply fails Refusal {
   match protocol.parse(line) {
     :pager(pager) => {
-      draft.set_pager(pager)
+      draft.set_pager(roster, pager)
       :carry_on("250 Pager ID accepted")
     }
     :message(message) => {

@@ -1,0 +1,50 @@
+// The pagers that may be paged, and the attendant who carries each.
+import ./page { Attendant, PagerId }
+
+pub type Roster { pub readonly attendants: Map<PagerId, Attendant> }
+
+// Only `Roster.find` makes one, so a pager that isn't on the roster can't get as far as the queue.
+pub type Recipient { pub readonly pager: PagerId, pub readonly attendant: Attendant }
+
+pub Recipient is Equal
+
+pub fn Roster.find(self, pager: PagerId) -> Recipient? {
+  claim (result is not none) == @attendants.has(pager)
+  claim if result is some(found) {
+    found.pager == pager and @attendants.get(pager) == found.attendant
+  }
+
+  Recipient { pager, attendant: try @attendants.get(pager) }
+}
+
+table Problem    | text: Literal {
+  wrong_shape    | "expected a pager ID and then an attendant's name"
+  bad_pager      | "a pager ID is up to 64 printable ASCII characters"
+  bad_attendant  | "an attendant's name is up to 64 of a-z, 0-9, _ and -"
+  repeated_pager | "this pager is already listed"
+}
+
+pub type BadLine { number: Int, problem: Problem }
+
+pub BadLine is Shown {
+  fn text(self) -> LogLine { "line {@number}: {@problem.text}" }
+}
+
+// Each line is a pager's ID and its attendant's name, or is blank, or is a comment that starts
+// with #.
+pub fn parse(text: Str) -> Roster fails BadLine {
+  var attendants = Map<PagerId, Attendant>()
+  for index, line in text.trim_prefix("\u{feff}").lines() {
+    if line.is_blank() or line.trim_start().starts_with("#") { continue }
+    add_line(edit attendants, line) catch problem { fail BadLine { number: index + 1, problem } }
+  }
+
+  Roster { attendants }
+}
+
+fn add_line(edit attendants: Map<PagerId, Attendant>, line: Str) fails Problem {
+  [id, name] = line.words().list() else fail Problem.wrong_shape
+  pager = PagerId.of(id) else fail Problem.bad_pager
+  if attendants.has(pager) { fail Problem.repeated_pager }
+  attendants[pager] = Attendant.of(name) else fail Problem.bad_attendant
+}
