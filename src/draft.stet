@@ -3,16 +3,24 @@ import ./page { Message, PagerId }
 import ./protocol { Refusal }
 import ./roster { Recipient, Roster }
 
-pub type Draft { pub readonly recipient: Recipient? = none, pub readonly message: Message? = none }
+pub const max_recipients = 1_000
+
+pub type Draft {
+  pub readonly recipients: List<Recipient> = [],
+  pub readonly message: Message? = none,
+}
 
 // What a client asks for with one SEND.
-pub type Order { pub readonly recipient: Recipient, pub readonly message: Message }
+pub type Order { pub readonly recipients: List<Recipient>, pub readonly message: Message }
 
 pub fn Draft.new() -> Draft { Draft {} }
 
-pub fn Draft.set_pager(edit self, roster: Roster, pager: PagerId) fails Refusal {
-  if @recipient is not none { fail Refusal.pager_repeated }
-  @recipient = roster.find(pager) else fail Refusal.unknown_pager
+// A pager that's named again is accepted again, and still gets one page.
+pub fn Draft.add_pager(edit self, roster: Roster, pager: PagerId) fails Refusal {
+  recipient = roster.find(pager) else fail Refusal.unknown_pager
+  if @recipients.any(earlier => earlier.pager == pager) { return }
+  if @recipients.size >= max_recipients { fail Refusal.too_many_pagers }
+  @recipients.push(recipient)
 }
 
 pub fn Draft.set_message(edit self, message: Message) fails Refusal {
@@ -20,12 +28,12 @@ pub fn Draft.set_message(edit self, message: Message) fails Refusal {
   @message = message
 }
 
+pub fn Draft.reset(edit self) { self = Draft {} }
+
 // Returns what SEND should queue. It empties the draft even if it fails, so that a room whose page
 // was refused leaves nothing to the next room's.
 pub fn Draft.take_order(edit self) -> Order fails Refusal {
-  Draft { recipient, message } = replace(edit self, Draft {})
-  Order {
-    recipient: recipient else fail Refusal.incomplete,
-    message: message else fail Refusal.incomplete,
-  }
+  Draft { recipients, message } = replace(edit self, Draft {})
+  if recipients.is_empty() { fail Refusal.incomplete }
+  Order { recipients, message: message else fail Refusal.incomplete }
 }

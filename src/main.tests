@@ -77,3 +77,20 @@ test "the server doesn't start on a bad roster" {
     expect outcome.stderr.contains("line 2: this pager is already listed")
   })
 }
+
+test "each accepted recipient gets one page, however often it's named" {
+  with_server(() => {
+    expect codes("desk", ["PAGE 101", "PAGE 999", "PAGE 102", "PAGE 101"]) == "250 550 250 250"
+    expect codes("desk", ["MESS Room 12", "SEND"]) == "250 250"
+    expect queued_count() == 2
+  })
+}
+
+test "a reset forgets the recipients and the message, and leaves queued pages alone" {
+  with_server(() => {
+    expect codes("desk", ["PAGE 101", "MESS Room 12", "SEND"]) == "250 250 250"
+    expect codes("desk", ["PAGE 102", "MESS Room 14", "RESE"]) == "250 250 250"
+    expect codes("desk", ["MESS Room 16", "SEND"]) == "250 503"
+    expect queued_count() == 1
+  })
+}

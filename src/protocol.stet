@@ -1,18 +1,18 @@
 // The words of the Simple Network Paging Protocol (RFC 1861): its commands and our replies.
 import ./page { Message, PagerId }
 
-pub type Command = pager(PagerId) | message(Message) | send | quit
+pub type Command = pager(PagerId) | message(Message) | reset | send | quit
 
 // Why a command was refused. The connection stays open after each of these.
 pub table Refusal   | code: Int | reason: Str {
   unknown_command   | 500       | "Command not implemented"
   unwanted_argument | 500       | "That command takes no argument"
   message_repeated  | 503       | "Message already entered"
-  pager_repeated    | 503       | "Pager already entered"
   incomplete        | 503       | "Pager ID or message missing, start again"
   invalid_pager     | 550       | "Invalid pager ID"
   unknown_pager     | 550       | "That pager is not on the roster"
   invalid_message   | 550       | "Invalid message"
+  too_many_pagers   | 552       | "Maximum entries exceeded"
   not_queued        | 554       | "Message failed and nothing was queued, start again"
 }
 
@@ -26,6 +26,7 @@ pub fn parse(line: [u8]) -> Command fails Refusal {
   match words[..word_end].first_items(4).upper_ascii().utf8_lossy() {
     "PAGE" => :pager(parse_pager(argument) else fail Refusal.invalid_pager)
     "MESS" => :message(parse_message(argument) else fail Refusal.invalid_message)
+    "RESE" => without_argument(:reset, argument)
     "SEND" => without_argument(:send, argument)
     "QUIT" => without_argument(:quit, argument)
     else => fail Refusal.unknown_command

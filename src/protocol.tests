@@ -2,6 +2,7 @@ test "only the first four letters of a command count, in either case" {
   expect parse("{each("PAGE", "page", "PAGEr", " Pager\t")} 101 ") == :pager("101")
   expect parse("{each("MESS", "message")} Room 4,  café") == :message("Room 4,  café")
   expect parse(each("SEND", "send ")) == :send
+  expect parse(each("RESE", "reset")) == :reset
   expect parse("quit") == :quit
 }
 
@@ -11,7 +12,7 @@ test "the extensions that are left out aren't implemented" {
 }
 
 test "a line of prose isn't a command" {
-  expect parse(each("Send towels up", "Quite a mess")) fails :unwanted_argument
+  expect parse(each("Send towels up", "Reset the minibar", "Quite a mess")) fails :unwanted_argument
 }
 
 test "a pager ID is one word, with no PIN" {

@@ -21,9 +21,8 @@ pub State is saved_state.Stored {
 
 // `send_id` comes from `tx.new_id()`.
 pub fn State.queue(edit self, order: Order, send_id: Str, now: Moment) {
-  @pages.insert((send_id, order.recipient.pager), Page {
-    attendant: order.recipient.attendant,
-    message: order.message,
-    sent_at: now,
-  })
+  for recipient in order.recipients {
+    page = Page { attendant: recipient.attendant, message: order.message, sent_at: now }
+    @pages.insert((send_id, recipient.pager), page)
+  }
 }

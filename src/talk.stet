@@ -9,7 +9,10 @@ import ./state { database }
 
 const max_line_size = 4_096
 
-pub const options: listener.Options = listener.Options { shutdown_timeout: 4s }
+pub const options: listener.Options = listener.Options {
+  shutdown_timeout: 4s,
+  memory_per_connection: 256 << 10,  // for a draft with the most recipients
+}
 
 // A reply, and whether the connection closes after it.
 type Reply = carry_on(Text) | hang_up(Text)
@@ -31,12 +34,16 @@ pub fn handle_connection(edit connection: listener.Connection, roster: Roster) {
 fn respond(edit draft: Draft, roster: Roster, line: [u8]) -> Reply fails Refusal {
   match protocol.parse(line) {
     :pager(pager) => {
-      draft.set_pager(roster, pager)
+      draft.add_pager(roster, pager)
       :carry_on("250 Pager ID accepted")
     }
     :message(message) => {
       draft.set_message(message)
       :carry_on("250 Message OK")
+    }
+    :reset => {
+      draft.reset()
+      :carry_on("250 Reset OK")
     }
     :send => send(draft.take_order())
     :quit => :hang_up("221 OK, goodbye")
