@@ -7,6 +7,7 @@ import system
 import tasks
 import server/listener
 import server/saved_state
+import ./delivery
 import ./roster { Roster }
 import ./state { database }
 import ./talk
@@ -15,6 +16,7 @@ data Options is cli.Cli {
   listen: net.Address,  // where the front desk connects
   roster: cli.File,     // a line for each pager, with its ID and its attendant
   data: cli.File,       // the folder that holds the queue
+  outbox: cli.File,     // the folder that holds an outbox for each attendant
 }
 
 fn load_roster(file: Path) -> Roster {
@@ -22,7 +24,7 @@ fn load_roster(file: Path) -> Roster {
   roster.parse(text) catch e { fail settings.invalid("--roster", "{e}") }
 }
 
-fn serve(address: net.Address, pagers: Roster) {
+fn serve(address: net.Address, pagers: Roster, outboxes: Path) {
   has_listened = listener.serve(
     address.host,
     address.port,
@@ -30,6 +32,7 @@ fn serve(address: net.Address, pagers: Roster) {
     port => Console.line("listening on {address.line_with_port(port)}"),
     connection => talk.handle_connection(edit connection, pagers),
     talk.send_goodbye,
+    background: () => delivery.run(outboxes),
   )
   if not has_listened { tasks.quit(1) }
 }
@@ -38,7 +41,9 @@ fn main() {
   system.private_file_modes()  // so that this machine's other users can't read what it saves
   options = cli.read<Options>("gateway")
   pagers = load_roster(options.roster.path())
+  outboxes = options.outbox.path()
+  io.make_folders(outboxes)
   with saved_state.Store = database.open_in(options.data.path(), saved_state.Options {}) {
-    database.upkeep().run(() => serve(options.listen, pagers))
+    database.upkeep().run(() => serve(options.listen, pagers, outboxes))
   }
 }

@@ -1,9 +1,13 @@
 // These tests run the real main on a simulated network, disk and clock.
-import server/scenarios { power_loss, run_command, start, stored_rows, write_bytes }
+import json
+import tasks
+import server/scenarios {
+  day, main_host, power_loss, read_file, run_command, start, stored_rows, wait, write_bytes,
+}
 
 with scenarios
 
-const arguments = "--listen 127.0.0.1:8090 --roster roster.txt --data data"
+const arguments = "--listen 127.0.0.1:8090 --roster roster.txt --data data --outbox outbox"
 const roster_file = "101 maria\n102 jo\n103 sam\n104 maria\n"
 
 fn with_server(scenario: fn()) {
@@ -28,12 +32,22 @@ fn codes(connection: Str, commands: [Str]) -> Text {
 
 fn queued_count() -> Int { stored_rows("pages").size }
 
+// Returns the pager and the message of each line in an attendant's outbox.
+fn outbox(attendant: Str) -> List<Text> {
+  (read_file("outbox/{attendant}.jsonl") else "").lines().map(line => {
+    entry = json.try_decode<Delivered>(line) else return "damaged: {line}"
+    "{entry.pager} {entry.message}"
+  })
+}
+
+data Delivered is json.Json { pager: Text, message: Text }
+
 test "a client is greeted, sends a page and quits" {
   with_server(() => {
     expect exchange("desk", "") == "220 SNPP gateway ready\r\n"
     expect exchange("desk", "PAGE 101\r\n") == "250 Pager ID accepted\r\n"
     expect exchange("desk", "MESS Room 12\n") == "250 Message OK\r\n"
-    expect queued_count() == 0
+    expect outbox("maria") == []
     expect exchange("desk", "SEND\r\n") == "250 Message queued\r\n"
 
     goodbye = write_bytes("desk", "QUIT\r\n", 1s)
@@ -42,7 +56,8 @@ test "a client is greeted, sends a page and quits" {
 
     power_loss()
     start([])
-    expect queued_count() == 1
+    expect outbox("maria") == ["101 Room 12"]
+    expect queued_count() == 0
   })
 }
 
@@ -50,7 +65,7 @@ test "a send needs a pager and a message, and forgets both even if it's refused"
   with_server(() => {
     expect codes("desk", ["PAGE 101", "SEND", "MESS Room 12", "SEND"]) == "250 503 250 503"
     expect codes("desk", ["PAGE 101", "MESS Room 14", "SEND", "SEND"]) == "250 250 250 503"
-    expect queued_count() == 1
+    expect outbox("maria") == ["101 Room 14"]
   })
 }
 
@@ -58,7 +73,7 @@ test "a refused command leaves the connection and its entries as they were" {
   with_server(() => {
     expect codes("desk", ["MESS Room 12", "MESS Room 14", "2WAY", "PAGE"]) == "250 503 500 550"
     expect codes("desk", ["PAGE 101", "SEND"]) == "250 250"
-    expect stored_rows("pages")[0].value.contains("Room 12")
+    expect outbox("maria") == ["101 Room 12"]
   })
 }
 
@@ -67,6 +82,7 @@ test "a pager that isn't on the roster is refused" {
     expect exchange("desk", "PAGE 999\r\n").ends_with("550 That pager is not on the roster\r\n")
     expect codes("desk", ["MESS Room 12", "SEND"]) == "250 503"
     expect queued_count() == 0
+    expect outbox(each("maria", "jo", "sam", "999")) == []
   })
 }
 
@@ -82,7 +98,9 @@ test "each accepted recipient gets one page, however often it's named" {
   with_server(() => {
     expect codes("desk", ["PAGE 101", "PAGE 999", "PAGE 102", "PAGE 101"]) == "250 550 250 250"
     expect codes("desk", ["MESS Room 12", "SEND"]) == "250 250"
-    expect queued_count() == 2
+    expect outbox("maria") == ["101 Room 12"]
+    expect outbox("jo") == ["102 Room 12"]
+    expect outbox("sam") == []
   })
 }
 
@@ -91,6 +109,73 @@ test "a reset forgets the recipients and the message, and leaves queued pages al
     expect codes("desk", ["PAGE 101", "MESS Room 12", "SEND"]) == "250 250 250"
     expect codes("desk", ["PAGE 102", "MESS Room 14", "RESE"]) == "250 250 250"
     expect codes("desk", ["MESS Room 16", "SEND"]) == "250 503"
-    expect queued_count() == 1
+    expect outbox("maria") == ["101 Room 12"]
+    expect outbox("jo") == []
+  })
+}
+
+test "an outbox gets its pages in order, including one that says the same as the last" {
+  with_server(() => {
+    first = ["PAGE 104", "PAGE 101", `MESS Room "12"`, "SEND"]
+    again = ["PAGE 104", `MESS Room "12"`, "SEND"]
+    expect codes("desk", first) == "250 250 250 250"
+    expect codes("desk", again) == "250 250 250"
+    expect codes("desk", ["PAGE 101", "MESS Room 3", "SEND"]) == "250 250 250"
+    expect outbox("maria") == [`101 Room "12"`, `104 Room "12"`, `104 Room "12"`, "101 Room 3"]
+  })
+}
+
+test "an outbox that can't be written keeps its pages queued, and holds up nobody else's" {
+  with_server(() => {
+    main_host().edit_disk(disk => { disk.folders["outbox/maria.jsonl"] = true })
+    expect codes("desk", ["PAGE 101", "PAGE 102", "MESS Room 12", "SEND"]) == "250 250 250 250"
+    expect codes("desk", ["PAGE 101", "MESS Room 14", "SEND", "RESE"]) == "250 250 250 250"
+    expect outbox("jo") == ["102 Room 12"]
+
+    wait(day * 5)
+    expect queued_count() == 2
+    main_host().edit_disk(disk => { _ = disk.folders.swap_remove("outbox/maria.jsonl") })
+    wait(15s)
+    expect outbox("maria") == ["101 Room 12", "101 Room 14"]
+  })
+}
+
+// `simulate` runs this many times, with the server's tasks in a different order in each.
+test "desks that send at once don't mix up or lose each other's pages" {
+  with_server(() => {
+    simulate(only: [], () => {
+      _ = tasks.map_index(3, i => {
+        expect codes("desk-{i}", ["PAGE 101", "MESS Room {i}"]) == "250 250"
+        expect codes("desk-{i}", ["PAGE 102", "SEND"]) == "250 250"
+      })
+    })
+
+    wait(1s)
+    expect outbox("maria").sorted() == ["101 Room 0", "101 Room 1", "101 Room 2"]
+    expect outbox("jo").sorted() == ["102 Room 0", "102 Room 1", "102 Room 2"]
+  })
+}
+
+// This runs many times, with a crash, a power loss, a full disk or a failed sync at each write in
+// turn.
+test "whatever fails, a send reaches all of its recipients once or none, and all if it's accepted" {
+  with_server(() => {
+    expect codes("desk", ["PAGE 101", "PAGE 102", "PAGE 104", "MESS Room 12"]) == "250 250 250 250"
+    reply = simulate(() => {
+      code = codes("desk", ["SEND"])
+      wait(1s)
+      code
+    })
+
+    wait(1m)
+    expect codes("later", ["PAGE 101", "MESS Room 14", "SEND"]) == "250 250 250"
+    power_loss()
+    start([])
+    wait(1s)
+
+    outboxes = (outbox("maria"), outbox("jo"))
+    was_sent = outboxes == (["101 Room 12", "104 Room 12", "101 Room 14"], ["102 Room 12"])
+    was_dropped = outboxes == (["101 Room 14"], [])
+    expect (was_sent and reply != "554") or (was_dropped and reply != "250")
   })
 }

@@ -2,6 +2,7 @@
 import net
 import server/listener
 import server/rules
+import ./delivery
 import ./draft { Draft, Order }
 import ./protocol { Refusal }
 import ./roster { Roster }
@@ -53,7 +54,7 @@ fn respond(edit draft: Draft, roster: Roster, line: [u8]) -> Reply fails Refusal
 fn send(order: Order) -> Reply fails Refusal {
   database.change(
     rules.no_caller(),
-    (state, tx) => state.queue(order, tx.new_id(), tx.now),
+    (state, tx) => delivery.accept(edit state, edit tx, order),
   ) catch e {
     Log.line("can't queue a page: {e}")
     if e.had_no_effect() { fail Refusal.not_queued }

@@ -1,0 +1,58 @@
+// Takes pages from SEND to the outboxes.
+//
+// An attendant has one job while any page is in their line, and it delivers the first of them. So
+// pages arrive in order, and an outbox that's stuck holds up nobody else's.
+import json { Json }
+import server/jobs
+import server/saved_state { Tx }
+import ./draft { Order }
+import ./outbox
+import ./state { database, Page, PageKey, State }
+
+// Each job's owner and value are the attendant's name.
+data Deliveries {}
+
+Deliveries is jobs.Queue { name = "deliveries" }
+
+const retries = jobs.Options { waits: jobs.doubling(1s, 10s), give_up: :not_ever }
+
+// Call this in a change.
+pub fn accept(edit state: State, edit tx: Tx, order: Order) {
+  state.queue(order, tx.new_id(), tx.now)
+  for recipient in order.recipients { ensure_job(edit tx, recipient.attendant) }
+}
+
+fn ensure_job(edit tx: Tx, attendant: Str) {
+  if Deliveries {}.count_for(tx, attendant) == 0 {
+    Deliveries {}.add(edit tx, attendant, attendant)
+  }
+}
+
+// Runs until the server stops.
+pub fn run(outboxes: Path) {
+  Deliveries {}.run(database, :exact, job => deliver_first(outboxes, job.value), finish, retries)
+}
+
+// A page stays first in line until `finish` is saved, so a try that follows a crash or a failure
+// writes the same line, as `append_once` needs.
+fn deliver_first(outboxes: Path, attendant: Str) -> PageKey {
+  (key, page) = database.state().first_in_line(attendant)
+    else panic("an attendant only has a job while a page is in their line")
+  outbox.append_once("{outboxes}/{attendant}.jsonl", outbox_line(key, page)) catch e {
+    fail e.error()
+  }
+
+  key
+}
+
+fn finish(edit state: State, edit tx: Tx, attendant: Text, delivered: PageKey) {
+  state.remove_delivered(delivered)
+  if state.first_in_line(attendant) is not none { Deliveries {}.add(edit tx, attendant, attendant) }
+}
+
+data OutboxEntry is Json { send: Text, pager: Text, message: Text, sent_at: Moment }
+
+fn outbox_line(key: PageKey, page: Page) -> Text {
+  (send, pager) = key
+  "{json.encode(OutboxEntry { send, pager, message: page.message, sent_at: page.sent_at })}\n"
+}
