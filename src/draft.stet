@@ -8,10 +8,15 @@ pub const max_recipients = 1_000
 pub type Draft {
   pub readonly recipients: List<Recipient> = [],
   pub readonly message: Message? = none,
+  pub readonly hold_until: Moment? = none,
 }
 
 // What a client asks for with one SEND.
-pub type Order { pub readonly recipients: List<Recipient>, pub readonly message: Message }
+pub type Order {
+  pub readonly recipients: List<Recipient>,
+  pub readonly message: Message,
+  pub readonly hold_until: Moment?,
+}
 
 pub fn Draft.new() -> Draft { Draft {} }
 
@@ -28,12 +33,18 @@ pub fn Draft.set_message(edit self, message: Message) fails Refusal {
   @message = message
 }
 
+// The hold covers every recipient, so replacing it could let a page out early.
+pub fn Draft.set_hold(edit self, until: Moment) fails Refusal {
+  if @hold_until is not none { fail Refusal.hold_repeated }
+  @hold_until = until
+}
+
 pub fn Draft.reset(edit self) { self = Draft {} }
 
 // Returns what SEND should queue. It empties the draft even if it fails, so that a room whose page
 // was refused leaves nothing to the next room's.
 pub fn Draft.take_order(edit self) -> Order fails Refusal {
-  Draft { recipients, message } = replace(edit self, Draft {})
+  Draft { recipients, message, hold_until } = replace(edit self, Draft {})
   if recipients.is_empty() { fail Refusal.incomplete }
-  Order { recipients, message: message else fail Refusal.incomplete }
+  Order { recipients, message: message else fail Refusal.incomplete, hold_until }
 }

@@ -5,12 +5,13 @@ import net
 import settings
 import system
 import tasks
+import zone
 import server/listener
 import server/saved_state
 import ./delivery
 import ./roster { Roster }
 import ./state { database }
-import ./talk
+import ./talk { Hotel }
 
 data Options is cli.Cli {
   listen: net.Address,  // where the front desk connects
@@ -24,13 +25,13 @@ fn load_roster(file: Path) -> Roster {
   roster.parse(text) catch e { fail settings.invalid("--roster", "{e}") }
 }
 
-fn serve(address: net.Address, pagers: Roster, outboxes: Path) {
+fn serve(address: net.Address, hotel: Hotel, outboxes: Path) {
   has_listened = listener.serve(
     address.host,
     address.port,
     talk.options,
     port => Console.line("listening on {address.line_with_port(port)}"),
-    connection => talk.handle_connection(edit connection, pagers),
+    connection => talk.handle_connection(edit connection, hotel),
     talk.send_goodbye,
     background: () => delivery.run(outboxes),
   )
@@ -40,10 +41,10 @@ fn serve(address: net.Address, pagers: Roster, outboxes: Path) {
 fn main() {
   system.private_file_modes()  // so that this machine's other users can't read what it saves
   options = cli.read<Options>("gateway")
-  pagers = load_roster(options.roster.path())
+  hotel = Hotel { roster: load_roster(options.roster.path()), zone: zone.local(system.time_zone()) }
   outboxes = options.outbox.path()
   io.make_folders(outboxes)
   with saved_state.Store = database.open_in(options.data.path(), saved_state.Options {}) {
-    database.upkeep().run(() => serve(options.listen, pagers, outboxes))
+    database.upkeep().run(() => serve(options.listen, hotel, outboxes))
   }
 }

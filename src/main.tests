@@ -1,8 +1,10 @@
 // These tests run the real main on a simulated network, disk and clock.
 import json
 import tasks
+import zone
 import server/scenarios {
-  day, main_host, power_loss, read_file, run_command, start, stored_rows, wait, write_bytes,
+  day, kill, main_host, move_clock, power_loss, read_file, run_command, send_sigterm, start,
+  stored_rows, wait, write_bytes,
 }
 
 with scenarios
@@ -177,5 +179,104 @@ test "whatever fails, a send reaches all of its recipients once or none, and all
     was_sent = outboxes == (["101 Room 12", "104 Room 12", "101 Room 14"], ["102 Room 12"])
     was_dropped = outboxes == (["101 Room 14"], [])
     expect (was_sent and reply != "554") or (was_dropped and reply != "250")
+  })
+}
+
+// ## Holds
+
+// Returns the command that holds a page for this long, less any fraction of a second.
+fn hold_for(delay: Duration) -> Text {
+  "HOLD {zone.format("%y%m%d%H%M%S", Clock.now() + delay)} +0000"
+}
+
+test "a hold covers every recipient until its time, wherever it comes before the send" {
+  with_server(() => {
+    var commands: List<Text> = ["PAGE 101", "PAGE 102", "MESS Room 12", "SEND"]
+    commands.insert(each(0..4), hold_for(1m))
+    expect codes("desk", commands) == "250 250 250 250 250"
+
+    wait(58s)
+    expect outbox("maria") == [] and outbox("jo") == []
+    wait(2s)
+    expect outbox("maria") == ["101 Room 12"] and outbox("jo") == ["102 Room 12"]
+  })
+}
+
+test "a held page doesn't hold up one that's due sooner" {
+  with_server(() => {
+    expect codes("desk", ["PAGE 101", "MESS Last", hold_for(2m), "SEND"]) == "250 250 250 250"
+    expect codes("desk", ["PAGE 101", "MESS Next", hold_for(1m), "SEND"]) == "250 250 250 250"
+    expect codes("desk", ["PAGE 101", "MESS Past", hold_for(-1h), "SEND"]) == "250 250 250 250"
+    expect outbox("maria") == ["101 Past"]
+    wait(1m)
+    expect outbox("maria") == ["101 Past", "101 Next"]
+    wait(1m)
+    expect outbox("maria") == ["101 Past", "101 Next", "101 Last"]
+  })
+}
+
+test "the next room's page inherits nothing from a send, a refused send or a reset" {
+  with_server(() => {
+    before = each(["MESS Room 12", "SEND"], ["RESE", "RESE"], ["MESS", "SEND"], ["MESS x", "RESE"])
+    expect codes("desk", ["PAGE 102", hold_for(1m)]) == "250 250"
+    was_sent = codes("desk", before) == "250 250" and before[1] == "SEND"
+
+    expect codes("desk", ["PAGE 101", "MESS Room 14", "SEND", "RESE", "QUIT"])
+      == "250 250 250 250 221"
+    expect outbox("maria") == ["101 Room 14"]
+    wait(1m)
+    expect outbox("jo") == if was_sent { ["102 Room 12"] } else { [] }
+  })
+}
+
+test "a second hold time or an invalid one is refused, and the first stands" {
+  with_server(() => {
+    expect codes("desk", [hold_for(1m), hold_for(-1h), "HOLD noon"]) == "250 503 550"
+    expect codes("desk", ["PAGE 101", "MESS Room 12", "SEND"]) == "250 250 250"
+    expect outbox("maria") == []
+    wait(1m)
+    expect outbox("maria") == ["101 Room 12"]
+  })
+}
+
+test "a hold time without an offset is in the server's time zone" {
+  with_server(() => {
+    send_sigterm()
+    start(["TZ=EST5"])
+    hold = hold_for(1m - 5h).replace(" +0000", "")
+    expect codes("desk", ["PAGE 101", "MESS Room 12", hold, "SEND"]) == "250 250 250 250"
+    expect outbox("maria") == []
+    wait(1m)
+    expect outbox("maria") == ["101 Room 12"]
+  })
+}
+
+test "a hold goes by the date, even if the clock is set back or the server is down at the time" {
+  with_server(() => {
+    expect codes("desk", ["PAGE 101", "MESS Room 12", hold_for(1m), "SEND"]) == "250 250 250 250"
+    move_clock(-1h)
+    wait(5m)
+    expect outbox("maria") == []
+
+    kill()
+    wait(1h)
+    start([])
+    wait(1s)
+    expect outbox("maria") == ["101 Room 12"]
+  })
+}
+
+test "whatever fails as a hold ends, each page arrives once, and a later hold stays" {
+  with_server(() => {
+    expect codes("desk", ["PAGE 101", "MESS Later", hold_for(day), "SEND"]) == "250 250 250 250"
+    expect codes("desk", ["PAGE 101", "MESS Soon", hold_for(3s), "SEND"]) == "250 250 250 250"
+    simulate(() => wait(5s))
+
+    wait(2m)
+    power_loss()
+    start([])
+    wait(1s)
+    expect outbox("maria") == ["101 Soon"]
+    expect queued_count() == 1
   })
 }

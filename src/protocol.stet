@@ -1,17 +1,21 @@
 // The words of the Simple Network Paging Protocol (RFC 1861): its commands and our replies.
+import zone { Zone }
+import ./hold_time
 import ./page { Message, PagerId }
 
-pub type Command = pager(PagerId) | message(Message) | reset | send | quit
+pub type Command = pager(PagerId) | message(Message) | hold(Moment) | reset | send | quit
 
 // Why a command was refused. The connection stays open after each of these.
 pub table Refusal   | code: Int | reason: Str {
   unknown_command   | 500       | "Command not implemented"
   unwanted_argument | 500       | "That command takes no argument"
   message_repeated  | 503       | "Message already entered"
+  hold_repeated     | 503       | "Hold time already entered"
   incomplete        | 503       | "Pager ID or message missing, start again"
   invalid_pager     | 550       | "Invalid pager ID"
   unknown_pager     | 550       | "That pager is not on the roster"
   invalid_message   | 550       | "Invalid message"
+  invalid_time      | 550       | "Invalid delivery date/time"
   too_many_pagers   | 552       | "Maximum entries exceeded"
   not_queued        | 554       | "Message failed and nothing was queued, start again"
 }
@@ -19,13 +23,14 @@ pub table Refusal   | code: Int | reason: Str {
 pub fn Refusal.reply(self) -> Text { "{@code} {@reason}" }
 
 // Only the first four letters of a command count, in either case, so PAGE and pager are the same.
-pub fn parse(line: [u8]) -> Command fails Refusal {
+pub fn parse(line: [u8], local: Zone) -> Command fails Refusal {
   words = line.trim()
   word_end = words.find_where(byte => byte.is_space()) else words.size
   argument = words[word_end..].trim()
   match words[..word_end].first_items(4).upper_ascii().utf8_lossy() {
     "PAGE" => :pager(parse_pager(argument) else fail Refusal.invalid_pager)
     "MESS" => :message(parse_message(argument) else fail Refusal.invalid_message)
+    "HOLD" => :hold(hold_time.parse(argument, local) else fail Refusal.invalid_time)
     "RESE" => without_argument(:reset, argument)
     "SEND" => without_argument(:send, argument)
     "QUIT" => without_argument(:quit, argument)

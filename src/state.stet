@@ -7,15 +7,26 @@ import ./page { Attendant, Message }
 // The id of a send, and one of its pagers. So a send can't have two pages for one pager.
 pub type PageKey = (Text, Text)
 
-// An attendant's pages are delivered in the order of their turns. A turn is an id from
-// `tx.new_id()`, so it sorts after every earlier one.
-pub data Page { attendant: Attendant, message: Message, sent_at: Moment, turn: Text }
+// A page has no turn while it's held. It gets one when it's due, which puts it at the back of its
+// attendant's line. A turn is an id from `tx.new_id()`, so it sorts after every earlier one.
+pub data Page {
+  attendant: Attendant,
+  message: Message,
+  sent_at: Moment,
+  hold_until: Moment?,
+  turn: Text?,
+} where turn is not none or hold_until is not none
 
-// `line` has each page's attendant and turn.
-pub data PageIndexes { line: store.Index<(Text, Text)> }
+// `line` has the attendant and the turn of each page that's due, and `held` has the other pages.
+pub data PageIndexes { line: store.Index<(Text, Text)>, held: store.Due }
 
 pub PageIndexes is store.Indexes<PageKey, Page> {
-  fn add_keys(edit self, _key: PageKey, page: Page) { @line.add((page.attendant, page.turn)) }
+  fn add_keys(edit self, _key: PageKey, page: Page) {
+    match page.turn {
+      some(turn) => @line.add((page.attendant, turn))
+      none => @held.add(page.hold_until)
+    }
+  }
 }
 
 pub type State {
@@ -32,6 +43,11 @@ pub State is saved_state.Stored {
   fn rules(_before: State, _after: State, edit _tx: saved_state.Tx) {}
 }
 
+fn is_due(hold_until: Moment?, now: Moment) -> Bool {
+  until = hold_until else return true
+  until <= now
+}
+
 // `send_id` comes from `tx.new_id()`.
 pub fn State.queue(edit self, order: Order, send_id: Str, now: Moment) {
   for recipient in order.recipients {
@@ -39,11 +55,19 @@ pub fn State.queue(edit self, order: Order, send_id: Str, now: Moment) {
       attendant: recipient.attendant,
       message: order.message,
       sent_at: now,
-      turn: send_id,
+      hold_until: order.hold_until,
+      turn: if is_due(order.hold_until, now) { send_id } else { none },
     }
 
     @pages.insert((send_id, recipient.pager), page)
   }
+}
+
+// Puts a held page in line if its time has come. `turn` comes from `tx.new_id()`.
+pub fn State.release(edit self, key: PageKey, turn: Str, now: Moment) {
+  _ = @pages.update(key, page => {
+    if page.turn is none and is_due(page.hold_until, now) { page.turn = turn }
+  })
 }
 
 pub fn State.first_in_line(self, attendant: Str) -> (PageKey, Page)? {

@@ -1,5 +1,6 @@
 // Handles one connection. A send is accepted only once its pages are safely on disk.
 import net
+import zone { Zone }
 import server/listener
 import server/rules
 import ./delivery
@@ -15,16 +16,19 @@ pub const options: listener.Options = listener.Options {
   memory_per_connection: 256 << 10,  // for a draft with the most recipients
 }
 
+// What the gateway learns about the hotel at startup.
+pub data Hotel { roster: Roster, zone: Zone }
+
 // A reply, and whether the connection closes after it.
 type Reply = carry_on(Text) | hang_up(Text)
 
-pub fn handle_connection(edit connection: listener.Connection, roster: Roster) {
+pub fn handle_connection(edit connection: listener.Connection, hotel: Hotel) {
   var draft = Draft()
   connection.send("220 SNPP gateway ready\r\n")
   loop {
     connection.mark_idle()  // A shutdown doesn't wait for a connection that is between commands.
     line = connection.read_line(max_line_size)
-    reply = respond(edit draft, roster, line) catch refusal { Reply.carry_on(refusal.reply()) }
+    reply = respond(edit draft, hotel, line) catch refusal { Reply.carry_on(refusal.reply()) }
     match reply {
       :carry_on(text) => connection.send("{text}\r\n")
       :hang_up(text) => return connection.send("{text}\r\n")
@@ -32,15 +36,19 @@ pub fn handle_connection(edit connection: listener.Connection, roster: Roster) {
   }
 }
 
-fn respond(edit draft: Draft, roster: Roster, line: [u8]) -> Reply fails Refusal {
-  match protocol.parse(line) {
+fn respond(edit draft: Draft, hotel: Hotel, line: [u8]) -> Reply fails Refusal {
+  match protocol.parse(line, hotel.zone) {
     :pager(pager) => {
-      draft.add_pager(roster, pager)
+      draft.add_pager(hotel.roster, pager)
       :carry_on("250 Pager ID accepted")
     }
     :message(message) => {
       draft.set_message(message)
       :carry_on("250 Message OK")
+    }
+    :hold(until) => {
+      draft.set_hold(until)
+      :carry_on("250 Delayed messaging selected")
     }
     :reset => {
       draft.reset()
