@@ -3,8 +3,8 @@ import json
 import tasks
 import zone
 import server/scenarios {
-  day, kill, main_host, move_clock, power_loss, read_file, run_command, send_sigterm, start,
-  stored_rows, wait, write_bytes,
+  checkpoint, close, set_disk_fault, day, kill, main_host, move_clock, power_loss, read_file,
+  run_command, send_sigterm, start, stored_rows, wait, write_bytes,
 }
 
 with scenarios
@@ -278,5 +278,88 @@ test "whatever fails as a hold ends, each page arrives once, and a later hold st
     wait(1s)
     expect outbox("maria") == ["101 Soon"]
     expect queued_count() == 1
+  })
+}
+
+// ## Connections
+
+test "help lists the commands, and leaves what's been entered alone" {
+  with_server(() => {
+    expect codes("desk", ["PAGE 101", "MESS Room 12"]) == "250 250"
+    expect codes("desk", ["HELP"]) == "214 214 214 214 214 214 250"
+    expect codes("desk", ["SEND"]) == "250"
+  })
+}
+
+test "a connection that's silent for five minutes is closed, and its entries aren't sent" {
+  with_server(() => {
+    expect codes("desk", ["PAGE 101", "MESS Room 12"]) == "250 250"
+    wait(295s)
+    expect exchange("desk", "") == ""
+    wait(5s)
+    goodbye = write_bytes("desk", "", 1s)
+    expect goodbye.bytes() == "421 Timeout, goodbye\r\n"
+    expect goodbye.is_closed()
+    expect outbox("maria") == []
+  })
+}
+
+test "a client that hangs up partway through SEND sends nothing" {
+  with_server(() => {
+    expect codes("desk", ["PAGE 101", "MESS Room 12"]) == "250 250"
+    expect exchange("desk", "SEND") == ""
+    close("desk")
+    expect codes("desk", ["SEND"]) == "503"
+    expect outbox("maria") == []
+  })
+}
+
+test "a line of over 4,096 bytes closes the connection, and the lines after it aren't run" {
+  with_server(() => {
+    expect codes("desk", ["PAGE 101", "MESS Room 12", "x".repeat(4_096)]) == "250 250 500"
+    expect codes("desk", ["x".repeat(4_097), "SEND"]) == "421"
+    expect outbox("maria") == []
+  })
+}
+
+test "a web page can't send a page by posting to the port" {
+  with_server(() => {
+    post = ["POST / HTTP/1.1", "Host: hotel", "", "PAGE 101", "MESS Room 12", "SEND"]
+    expect codes("browser", post) == ""
+    expect outbox("maria") == []
+  })
+}
+
+test "a send that can't be saved is refused and forgotten" {
+  with_server(() => {
+    set_disk_fault(:full)
+    expect codes("desk", ["PAGE 101", "MESS Room 12", "SEND"]) == "250 250 554"
+    set_disk_fault(:ok)
+    expect codes("desk", ["PAGE 102", "MESS Room 14", "SEND"]) == "250 250 250"
+    expect outbox("maria") == [] and outbox("jo") == ["102 Room 14"]
+  })
+}
+
+test "a shutdown answers a send that has begun, and says goodbye to an idle client" {
+  with_server(() => {
+    expect codes("idle", ["RESE"]) == "250"
+    expect codes("desk", ["PAGE 101", "MESS Room 12"]) == "250 250"
+    since = checkpoint()
+    set_disk_fault(:slow(300ms))
+    (reply, _) = tasks.all(
+      () => exchange("desk", "SEND\r\n"),
+      () => {
+        wait(100ms)
+        send_sigterm()
+      },
+    )
+    expect reply.starts_with("250 Message queued\r\n")
+    expect codes("idle", []) == "421"
+    expect since.exit_codes() == [0]
+
+    set_disk_fault(:ok)
+    start([])
+    wait(15s)
+    expect outbox("maria") == ["101 Room 12"]
   })
 }

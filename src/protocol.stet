@@ -3,7 +3,7 @@ import zone { Zone }
 import ./hold_time
 import ./page { Message, PagerId }
 
-pub type Command = pager(PagerId) | message(Message) | hold(Moment) | reset | send | quit
+pub type Command = pager(PagerId) | message(Message) | hold(Moment) | reset | send | help | quit
 
 // Why a command was refused. The connection stays open after each of these.
 pub table Refusal   | code: Int | reason: Str {
@@ -22,6 +22,16 @@ pub table Refusal   | code: Int | reason: Str {
 
 pub fn Refusal.reply(self) -> Text { "{@code} {@reason}" }
 
+pub const help_lines: List<Text> = [
+  "214 PAGE <pager ID>                adds a recipient",
+  "214 MESS <message>                 gives the message",
+  "214 HOLD <YYMMDDHHMMSS> [+/-HHMM]  holds it until then, for every recipient",
+  "214 SEND                           queues the pages and starts again",
+  "214 RESE                           starts again",
+  "214 QUIT                           closes the connection",
+  "250 End of help information",
+]
+
 // Only the first four letters of a command count, in either case, so PAGE and pager are the same.
 pub fn parse(line: [u8], local: Zone) -> Command fails Refusal {
   words = line.trim()
@@ -33,6 +43,7 @@ pub fn parse(line: [u8], local: Zone) -> Command fails Refusal {
     "HOLD" => :hold(hold_time.parse(argument, local) else fail Refusal.invalid_time)
     "RESE" => without_argument(:reset, argument)
     "SEND" => without_argument(:send, argument)
+    "HELP" => :help
     "QUIT" => without_argument(:quit, argument)
     else => fail Refusal.unknown_command
   }

@@ -12,6 +12,8 @@ import ./state { database }
 const max_line_size = 4_096
 
 pub const options: listener.Options = listener.Options {
+  idle_timeout: 5m,
+  request_read_timeout: 30s,
   shutdown_timeout: 4s,
   memory_per_connection: 256 << 10,  // for a draft with the most recipients
 }
@@ -55,6 +57,7 @@ fn respond(edit draft: Draft, hotel: Hotel, line: [u8]) -> Reply fails Refusal {
       :carry_on("250 Reset OK")
     }
     :send => send(draft.take_order())
+    :help => :carry_on(protocol.help_lines.join("\r\n"))
     :quit => :hang_up("221 OK, goodbye")
   }
 }
@@ -72,4 +75,14 @@ fn send(order: Order) -> Reply fails Refusal {
   :carry_on("250 Message queued")
 }
 
-pub fn send_goodbye(_socket: net.Conn, _reason: listener.EndReason) {}
+// The listener calls this when a connection ends, unless `handle_connection` returned.
+pub fn send_goodbye(socket: net.Conn, reason: listener.EndReason) {
+  why = match reason {
+    :idle => "Timeout"
+    :too_long => "Line too long"
+    :full | :draining => "Gateway service unavailable"
+    :stopped(_) | :closed | :aborted => return
+  }
+
+  _ = Net.write(socket, "421 {why}, goodbye\r\n")
+}
