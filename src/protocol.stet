@@ -17,6 +17,7 @@ pub table Refusal   | code: Int | reason: Str {
   invalid_message   | 550       | "Invalid message"
   invalid_time      | 550       | "Invalid delivery date/time"
   too_many_pagers   | 552       | "Maximum entries exceeded"
+  queue_full        | 554       | "The queue is full and nothing was queued, start again"
   not_queued        | 554       | "Message failed and nothing was queued, start again"
 }
 

@@ -3,6 +3,11 @@ import server/saved_state
 import server/store
 import ./draft { Order }
 import ./page { Attendant, Message }
+import ./protocol { Refusal }
+
+// Held pages can take only half of the queue, so that they leave room for pages that are due.
+const max_pages = 200_000
+const max_pages_for_a_hold = 100_000
 
 // The id of a send, and one of its pagers. So a send can't have two pages for one pager.
 pub type PageKey = (Text, Text)
@@ -48,15 +53,22 @@ fn is_due(hold_until: Moment?, now: Moment) -> Bool {
   until <= now
 }
 
+fn has_room(queued: Size, adding: Size, is_held: Bool) -> Bool {
+  queued + adding <= if is_held { max_pages_for_a_hold } else { max_pages }
+}
+
 // `send_id` comes from `tx.new_id()`.
-pub fn State.queue(edit self, order: Order, send_id: Str, now: Moment) {
+pub fn State.queue(edit self, order: Order, send_id: Str, now: Moment) fails Refusal {
+  is_held = not is_due(order.hold_until, now)
+  if not has_room(@pages.size(), order.recipients.size, is_held) { fail Refusal.queue_full }
+
   for recipient in order.recipients {
     page = Page {
       attendant: recipient.attendant,
       message: order.message,
       sent_at: now,
       hold_until: order.hold_until,
-      turn: if is_due(order.hold_until, now) { send_id } else { none },
+      turn: if is_held { none } else { send_id },
     }
 
     @pages.insert((send_id, recipient.pager), page)

@@ -1,4 +1,5 @@
 // Handles one connection. A send is accepted only once its pages are safely on disk.
+import error
 import net
 import zone { Zone }
 import server/listener
@@ -66,7 +67,7 @@ fn send(order: Order) -> Reply fails Refusal {
   database.change(
     rules.no_caller(),
     (state, tx) => delivery.accept(edit state, edit tx, order),
-  ) catch e {
+  ) catch error.Error(e) {
     Log.line("can't queue a page: {e}")
     if e.had_no_effect() { fail Refusal.not_queued }
     return :hang_up("421 Gateway unavailable, the message may have been queued")
