@@ -10,6 +10,7 @@ pub type Draft {
   pub readonly message: Message? = none,
   pub readonly hold_until: Moment? = none,
 }
+  claim has_no_repeats(@recipients)
 
 // What a client asks for with one SEND.
 pub type Order {
@@ -17,11 +18,42 @@ pub type Order {
   pub readonly message: Message,
   pub readonly hold_until: Moment?,
 }
+  claim has_no_repeats(@recipients)
+
+spec fn has_no_repeats(recipients: [Recipient]) -> Bool {
+  every i in 0..recipients.size {
+    every j in 0..i { recipients[i].pager != recipients[j].pager }
+  }
+}
+
+pub spec fn Draft.is_empty(self) -> Bool {
+  @recipients.is_empty() and @message is none and @hold_until is none
+}
+
+spec fn Draft.names(self, pager: PagerId) -> Bool {
+  any recipient in @recipients { recipient.pager == pager }
+}
 
 pub fn Draft.new() -> Draft { Draft {} }
 
 // A pager that's named again is accepted again, and still gets one page.
 pub fn Draft.add_pager(edit self, roster: Roster, pager: PagerId) fails Refusal {
+  // A pager is accepted exactly when it's on the roster and there's room for it.
+  spec has_room = old @names(pager) or old @recipients.size < max_recipients
+  claim succeeds == (roster.attendants.has(pager) and has_room)
+
+  // It joins the recipients, with its own attendant, and nothing else changes.
+  claim if succeeds and not old @names(pager) {
+    @recipients.last() is some(added)
+      and @recipients == old @recipients + [added]
+      and added.pager == pager
+      and roster.attendants.get(pager) == added.attendant
+  } else {
+    @recipients == old @recipients
+  }
+
+  claim @message == old @message and @hold_until == old @hold_until
+
   recipient = roster.find(pager) else fail Refusal.unknown_pager
   if @recipients.any(earlier => earlier.pager == pager) { return }
   if @recipients.size >= max_recipients { fail Refusal.too_many_pagers }
@@ -29,21 +61,39 @@ pub fn Draft.add_pager(edit self, roster: Roster, pager: PagerId) fails Refusal 
 }
 
 pub fn Draft.set_message(edit self, message: Message) fails Refusal {
+  claim succeeds == (old @message is none)
+  claim self == if succeeds { Draft { ..old self, message } } else { old self }
+
   if @message is not none { fail Refusal.message_repeated }
   @message = message
 }
 
 // The hold covers every recipient, so replacing it could let a page out early.
 pub fn Draft.set_hold(edit self, until: Moment) fails Refusal {
+  claim succeeds == (old @hold_until is none)
+  claim self == if succeeds { Draft { ..old self, hold_until: until } } else { old self }
+
   if @hold_until is not none { fail Refusal.hold_repeated }
   @hold_until = until
 }
 
-pub fn Draft.reset(edit self) { self = Draft {} }
+pub fn Draft.reset(edit self) {
+  claim @is_empty()
+
+  self = Draft {}
+}
 
 // Returns what SEND should queue. It empties the draft even if it fails, so that a room whose page
 // was refused leaves nothing to the next room's.
 pub fn Draft.take_order(edit self) -> Order fails Refusal {
+  claim @is_empty()
+  claim succeeds == (old @recipients.size > 0 and old @message is not none)
+  claim if succeeds {
+    result.recipients == old @recipients
+      and old @message == result.message
+      and result.hold_until == old @hold_until
+  }
+
   Draft { recipients, message, hold_until } = replace(edit self, Draft {})
   if recipients.is_empty() { fail Refusal.incomplete }
   Order { recipients, message: message else fail Refusal.incomplete, hold_until }

@@ -40,6 +40,9 @@ pub fn handle_connection(edit connection: listener.Connection, hotel: Hotel) {
 }
 
 fn respond(edit draft: Draft, hotel: Hotel, line: [u8]) -> Reply fails Refusal {
+  // Whatever becomes of a SEND or a RESE, the next room's page inherits nothing.
+  claim if protocol.parse returned :send | :reset { draft.is_empty() }
+
   match protocol.parse(line, hotel.zone) {
     :pager(pager) => {
       draft.add_pager(hotel.roster, pager)
