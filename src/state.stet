@@ -45,7 +45,30 @@ pub const database = saved_state.Database<State>.new()
 pub State is saved_state.Stored {
   keeps_jobs = true
 
-  fn rules(_before: State, _after: State, edit _tx: saved_state.Tx) {}
+  // This runs after every change, and nothing is saved if a rule is broken.
+  fn rules(before: State, after: State, edit tx: saved_state.Tx) {
+    now = tx.now
+    is_on_time = after.pages.all_changes(before.pages, (_, was, page) => {
+      joins_line = was?.turn is none and page?.turn is not none
+      if joins_line and page?.hold_until is some(until) { until <= now } else { true }
+    })
+
+    kept_on_time = tx.keeps_rule("a held page doesn't join a line early", is_on_time)
+    proved require kept_on_time
+
+    is_intact = after.pages.all_changes(before.pages, (_, was, page) => match (was, page) {
+      (none, _) => true
+      (some(removed), none) => removed.turn is not none
+      (some(earlier), some(later)) => later
+        == Page { ..earlier, turn: earlier.turn else later.turn }
+    })
+
+    kept_intact = tx.keeps_rule(
+      "a queued page only changes by joining a line, and isn't removed before that",
+      is_intact,
+    )
+    proved require kept_intact
+  }
 }
 
 fn is_due(hold_until: Moment?, now: Moment) -> Bool {
@@ -59,6 +82,29 @@ fn has_room(queued: Size, adding: Size, is_held: Bool) -> Bool {
 
 // `send_id` comes from `tx.new_id()`.
 pub fn State.queue(edit self, order: Order, send_id: Str, now: Moment) fails Refusal {
+  // Each recipient gets one page, which says what was ordered. It's in line at once unless its hold
+  // time is still to come.
+  spec must_wait = order.hold_until is some(until) and now < until
+  claim if succeeds {
+    every recipient in order.recipients {
+      @pages.row((send_id, recipient.pager)) is some(page)
+        and page.attendant == recipient.attendant
+        and page.message == order.message
+        and page.hold_until == order.hold_until
+        and (page.turn is none) == must_wait
+    }
+  }
+
+  // Nobody else gets one, and the pages that were already queued stay as they were.
+  claim @pages.size() == old @pages.size() + if succeeds { order.recipients.size } else { 0 }
+  claim every key: PageKey {
+    if (old @pages).row(key) is some(page) { @pages.row(key) == page }
+  }
+
+  // Only a full queue refuses a send, and holds can't take the room that's kept for due pages.
+  claim succeeds
+    == (old @pages.size() + order.recipients.size <= if must_wait { 100_000 } else { 200_000 })
+
   is_held = not is_due(order.hold_until, now)
   if not has_room(@pages.size(), order.recipients.size, is_held) { fail Refusal.queue_full }
 
@@ -77,13 +123,32 @@ pub fn State.queue(edit self, order: Order, send_id: Str, now: Moment) fails Ref
 
 // Puts a held page in line if its time has come. `turn` comes from `tx.new_id()`.
 pub fn State.release(edit self, key: PageKey, turn: Str, now: Moment) {
+  claim if (old @pages).row(key) is some(page) and page.hold_until is some(until) and until <= now {
+    @pages.row(key)?.turn is not none
+  }
+
   _ = @pages.update(key, page => {
     if page.turn is none and is_due(page.hold_until, now) { page.turn = turn }
   })
 }
 
 pub fn State.first_in_line(self, attendant: Str) -> (PageKey, Page)? {
+  // It's one of this attendant's own pages, and never one that's held.
+  claim if result is some((key, page)) {
+    @pages.row(key) == page and page.attendant == attendant and page.turn is not none
+  }
+
+  // If they have a page in line, one is found, whatever is held.
+  claim every key: PageKey {
+    if @pages.row(key) is some(page) and page.attendant == attendant and page.turn is not none {
+      result is not none
+    }
+  }
+
   @pages.all_by(it => it.line).under(attendant).limit(1).to_list().first()
 }
 
-pub fn State.remove_delivered(edit self, key: PageKey) { @pages.remove(key) }
+pub fn State.remove_delivered(edit self, key: PageKey) {
+  if @pages.get(key)?.turn is none { panic("only a page that's in line is delivered") }
+  @pages.remove(key)
+}

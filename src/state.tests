@@ -26,3 +26,34 @@ test "held pages can't fill the queue, and a send that doesn't fit queues nothin
   state.queue(order_for(999, none), "the last", noon)
   expect state.pages.size() == 200_000
 }
+
+// Returns whether the rules allow this edit at noon, when ("held", "0") is held until one o'clock
+// and ("due", "0") is in line.
+fn is_allowed<E>(make_edit: fn(edit State) fails E | Refusal | roster.BadLine) -> Bool {
+  var before = State {}
+  before.queue(order_for(1, noon + 1h), "held", noon)
+  before.queue(order_for(1, none), "due", noon)
+
+  var after = copy before, tx = saved_state.fake_tx("", noon)
+  make_edit(edit after)
+  saved_state.run_rules(before, after, edit tx)
+  tx.broken_rule is none
+}
+
+test "the rules refuse a page that joins a line early" {
+  expect is_allowed(state => state.queue(order_for(1, noon), "new", noon))
+  expect not is_allowed(state => state.queue(order_for(1, noon + 1ms), "new", noon + 1ms))
+  expect not is_allowed(state => state.release(("held", "0"), "turn", noon + 1h))
+}
+
+test "the rules refuse to lose a held page, or to alter any" {
+  expect is_allowed(state => state.pages.remove(("due", "0")))
+  expect not is_allowed(state => state.pages.remove(("held", "0")))
+  expect not is_allowed(state => {
+    _ = state.pages.update(("held", "0"), page => { page.hold_until = noon })
+  })
+
+  expect not is_allowed(state => {
+    _ = state.pages.update(("due", "0"), page => { page.turn = "sooner" })
+  })
+}
