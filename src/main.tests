@@ -3,8 +3,8 @@ import json
 import tasks
 import zone
 import server/scenarios {
-  checkpoint, close, set_disk_fault, day, kill, main_host, move_clock, power_loss, read_file,
-  run_command, send_sigterm, start, stored_rows, wait, write_bytes,
+  checkpoint, close, day, kill, main_host, move_clock, power_loss, read_file, run_command,
+  send_sigterm, set_disk_fault, start, stored_rows, wait, write_bytes, write_file,
 }
 
 with scenarios
@@ -278,6 +278,17 @@ test "whatever fails as a hold ends, each page arrives once, and a later hold st
     wait(1s)
     expect outbox("maria") == ["101 Soon"]
     expect queued_count() == 1
+  })
+}
+
+test "a held page goes to the attendant it was sent to, even if the roster has changed" {
+  with_server(() => {
+    expect codes("desk", ["PAGE 101", "MESS Room 12", hold_for(1m), "SEND"]) == "250 250 250 250"
+    send_sigterm()
+    write_file("roster.txt", "101 jo\n")
+    start([])
+    wait(1m)
+    expect outbox("maria") == ["101 Room 12"] and outbox("jo") == []
   })
 }
 
