@@ -17,3 +17,27 @@
 5. After a send or a reset, the next room's page inherits no recipient, message or hold time.
 6. A queued page stays queued until it's in the outbox, through resets, hang-ups and crashes, and it
    gets there once.
+
+## Other rules
+- Only the first four letters of a command count, in either case. SEND, RESE and QUIT get 500 if
+  anything follows them, and do nothing.
+- DATA and a PIN after a pager's ID belong to the second level, and are refused.
+- A pager's ID is up to 64 printable ASCII characters, and has to match the roster exactly.
+- A pager that's named twice in a send is accepted twice, and gets one page. An attendant with two
+  pagers gets a line for each.
+- White space around a message is dropped, and a blank message is invalid.
+- A refused command other than SEND changes nothing. So a client that ignores a refused HOLD and
+  sends anyway gets no hold from it.
+- A hold's year is 20YY, its seconds may be left out, and a time in the past means now. A local time
+  that a clock change repeats or skips has its later meaning.
+- An attendant's pages arrive in the order that they were sent or released from a hold.
+- A page goes to the attendant who had the pager when it was sent, even if the roster changes.
+- If SEND gets 421 or no reply, its pages may have been queued, and sending again may repeat them.
+- The queue takes 200,000 pages, and a held send is refused if it would take it past 100,000.
+- An outbox that can't be written is tried again about every ten seconds, for as long as it takes.
+- Outboxes are private to the server's user, and are never trimmed. One may be moved away, and the
+  next page starts a new one. If that happens between a crash or a failed write and the retry, the
+  last page can be in both, with the same `send` and `pager`.
+- A line of over 4,096 bytes, or one that takes over 30 seconds to arrive, gets 421 and closes the
+  connection. One that begins as HTTP or TLS is closed without a reply.
+- A bad roster stops the server from starting, with exit code 2 and the line's number.
