@@ -39,5 +39,5 @@
   next page starts a new one. If that happens between a crash or a failed write and the retry, the
   last page can be in both, with the same `send` and `pager`.
 - A line of over 4,096 bytes, or one that takes over 30 seconds to arrive, gets 421 and closes the
-  connection. One that begins as HTTP or TLS is closed without a reply.
+  connection. A client that speaks HTTP or TLS is cut off after the greeting.
 - A bad roster stops the server from starting, with exit code 2 and the line's number.
