@@ -2,7 +2,7 @@
 // nothing of the server's.
 import json
 import zone
-import server/scenarios { close, kill, read_file, start, wait, write_bytes }
+import server/scenarios { close, kill, main_host, read_file, start, wait, write_bytes }
 import ./main
 
 with scenarios
@@ -12,18 +12,34 @@ type Pager = maria | jo | stranger
 type Hold = past | one_hour | two_hours
 
 type Command = page(Pager) | message | hold(Hold) | send | reset
-type Step = enter(Desk, Command) | page_room(Desk, Pager) | pass_an_hour | crash
+
+type Step =
+  | enter(Desk, Command)
+  | page_room(Desk, Pager, Hold?)
+  | pass_an_hour
+  | crash
+  | jam_or_mend  // Pages only build up in a line while its outbox can't be written.
+
 type Steps = List<Step> where it.size <= 30
 
-data Entries { pagers: Set<Pager> = Set(), message: Text? = none, due_hour: Int? = none }
-data Sent { pager: Pager, message: Text, due_hour: Int }
-data Model { hour: Int = 0, desks: Map<Desk, Entries> = Map(), sent: List<Sent> = [] }
+data Entries { pagers: Set<Pager> = Set(), message: Text? = none, hold_until: Moment? = none }
+data Sent { pager: Pager, message: Text, due: Moment }
 
-fn hours_ahead(hold: Hold) -> Int {
-  match hold {
-    :past => -1
-    :one_hour => 1
-    :two_hours => 2
+data Model {
+  now: Moment,  // as of the step that's being taken, in whole seconds
+  is_jammed: Bool = false,
+  desks: Map<Desk, Entries> = Map(),
+  held: List<Sent> = [],
+  in_line: List<Sent> = [],
+  delivered: List<Sent> = [],
+}
+
+// Ten minutes short, so that a hold only ends while an hour passes, and not during the other steps.
+fn Hold.end(self, now: Moment) -> Moment {
+  match self {
+    :past => now - 70m
+    :one_hour => now + 50m
+    :two_hours => now + 110m
   }
 }
 
@@ -35,15 +51,15 @@ fn Model.enter(edit self, desk: Desk, command: Command, message: Str) -> Text {
     :page(pager) => _ = entries.pagers.add(pager)
     :message if entries.message is not none => return "503"
     :message => entries.message = message
-    :hold(_) if entries.due_hour is not none => return "503"
-    :hold(hold) => entries.due_hour = @hour + hours_ahead(hold)
+    :hold(_) if entries.hold_until is not none => return "503"
+    :hold(hold) => entries.hold_until = hold.end(@now)
     :reset => entries = Entries {}
     :send => {
-      Entries { pagers, message: entered, due_hour } = replace(edit entries, Entries {})
+      Entries { pagers, message: entered, hold_until } = replace(edit entries, Entries {})
       text = entered else return "503"
       if pagers.is_empty() { return "503" }
       for pager in pagers {
-        @sent.push(Sent { pager, message: text, due_hour: due_hour else @hour })
+        @held.push(Sent { pager, message: text, due: hold_until else @now })
       }
     }
   }
@@ -51,8 +67,17 @@ fn Model.enter(edit self, desk: Desk, command: Command, message: Str) -> Text {
   "250"
 }
 
+// Does what the server should have done by now. The sort keeps ties in the order they were sent.
+fn Model.catch_up(edit self) {
+  now = Moment.from_seconds(Clock.now().seconds())
+  @now = now
+  @in_line += @held.filter(sent => sent.due <= now).sorted_by(sent => sent.due)
+  @held.retain(sent => sent.due > now)
+  if not @is_jammed { @delivered += replace(edit @in_line, []) }
+}
+
 fn Model.outbox(self, pager: Pager) -> List<Text> {
-  @sent.filter(sent => sent.pager == pager and sent.due_hour <= @hour).map(sent => sent.message)
+  @delivered.filter(sent => sent.pager == pager).map(sent => sent.message)
 }
 
 fn real_outbox(pager: Pager) -> List<Text> {
@@ -65,8 +90,7 @@ fn enter_in_both(edit model: Model, desk: Desk, command: Command, message: Str) 
   line = match command {
     :page(pager) => "PAGE {pager.name}"
     :message => "MESS {message}"
-    // Ten minutes short, so that the seconds which the steps take don't matter.
-    :hold(hold) => "HOLD {zone.format("%y%m%d%H%M%S", Clock.now() + 1h * hours_ahead(hold) - 10m)}"
+    :hold(hold) => "HOLD {zone.format("%y%m%d%H%M%S", hold.end(model.now))}"
     :send => "SEND"
     :reset => "RESE"
   }
@@ -80,35 +104,79 @@ fn hang_up_all(edit model: Model) {
   model.desks.clear()
 }
 
-test "the replies and the outboxes agree with the model" (steps: Steps) {
-  set_time_limit(120s)
+fn take_step(edit model: Model, step: Step, message: Str) {
+  match step {
+    :enter(desk, command) => enter_in_both(edit model, desk, command, message)
+    :page_room(desk, pager, hold) => {
+      if hold is some(delay) { enter_in_both(edit model, desk, :hold(delay), message) }
+      for command in [Command.page(pager), :message, :send] {
+        enter_in_both(edit model, desk, command, message)
+      }
+    }
+    :pass_an_hour => {
+      hang_up_all(edit model)
+      wait(1h, jumps: 2)
+    }
+    :crash => {
+      kill()
+      hang_up_all(edit model)
+      start([])
+    }
+    :jam_or_mend => {
+      model.is_jammed = not model.is_jammed
+      denied: List<Text> = if model.is_jammed {
+        ["outbox/maria.jsonl", "outbox/jo.jsonl"]
+      } else {
+        []
+      }
+
+      main_host().edit_disk(disk => { disk.denied = denied })
+      if not model.is_jammed { wait(13s) }  // until the next try
+    }
+  }
+}
+
+fn compare_with_model(steps: [Step]) {
   arguments = "--listen 127.0.0.1:8090 --roster roster.txt --data data --outbox outbox"
   files = [("roster.txt", "maria maria\njo jo\n".bytes)]
   scenarios.run(main.main, settings: arguments.words().list(), files: files, () => {
-    var model = Model {}
+    var model = Model { now: Moment.epoch() }
+    model.catch_up()
     for number, step in steps {
-      message = "Room {number}"
-      match step {
-        :enter(desk, command) => enter_in_both(edit model, desk, command, message)
-        :page_room(desk, pager) => for command in [Command.page(pager), :message, :send] {
-          enter_in_both(edit model, desk, command, message)
-        }
-        :pass_an_hour => {
-          hang_up_all(edit model)
-          wait(1h, jumps: 2)
-          model.hour += 1
-        }
-        :crash => {
-          kill()
-          hang_up_all(edit model)
-          start([])
-        }
-      }
-
+      // The numbers count down, so that sorting the messages doesn't put them in order.
+      take_step(edit model, step, "Room {99 - number}")
       wait(100ms)
-      for pager in Pager.all {
-        expect real_outbox(pager).sorted() == model.outbox(pager).sorted()
-      }
+      model.catch_up()
+      for pager in Pager.all { expect real_outbox(pager) == model.outbox(pager) }
     }
   })
+}
+
+test "the replies and the outboxes agree with the model" (steps: Steps) {
+  set_time_limit(120s)
+  compare_with_model(steps)
+}
+
+test "they agree when every page has to wait in line" (steps: Steps) {
+  set_time_limit(120s)
+  compare_with_model(
+    [Step.jam_or_mend] + steps.filter(it => it is not :jam_or_mend) + [:jam_or_mend]
+  )
+}
+
+test "a released page goes behind the pages that are in line, and ahead of later ones" {
+  compare_with_model([
+    :jam_or_mend,
+    :page_room(:front, :maria, :two_hours),
+    :page_room(:front, :maria, :one_hour),
+    :page_room(:back, :maria, :one_hour),
+    :page_room(:front, :maria, none),
+    :page_room(:front, :maria, :past),
+    :pass_an_hour,
+    :page_room(:back, :maria, none),
+    :crash,
+    :pass_an_hour,
+    :page_room(:front, :maria, none),
+    :jam_or_mend,
+  ])
 }

@@ -132,10 +132,18 @@ pub fn State.release(edit self, key: PageKey, turn: Str, now: Moment) {
   })
 }
 
+// The pages of one send share a turn, and go by their pagers' IDs.
 pub fn State.first_in_line(self, attendant: Str) -> (PageKey, Page)? {
   // It's one of this attendant's own pages, and never one that's held.
   claim if result is some((key, page)) {
     @pages.row(key) == page and page.attendant == attendant and page.turn is not none
+  }
+
+  // None of their pages has an earlier turn.
+  claim every key: PageKey {
+    if @pages.row(key) is some(page) and page.attendant == attendant and page.turn is some(turn) {
+      if result is some((_, first)) and first.turn is some(first_turn) { first_turn <= turn }
+    }
   }
 
   // If they have a page in line, one is found, whatever is held.
