@@ -3,13 +3,12 @@
 // An attendant has one job while any page is in their line, and it delivers the first of them. So
 // pages arrive in order, and an outbox that's stuck holds up nobody else's. A held page isn't in
 // any line until it's due.
-import json { Json }
 import tasks
 import server/jobs
 import server/saved_state { Tx }
 import ./draft { Order }
-import ./outbox
-import ./state { database, Page, PageKey, State }
+import ./outbox { Receipt }
+import ./state { database, PageKey, State }
 
 // Each job's owner and value are the attendant's name.
 data Deliveries {}
@@ -51,39 +50,14 @@ pub fn run(outboxes: Path) {
 }
 
 // A page stays first in line until `finish` is saved, so a try that follows a crash or a failure
-// writes the same line, as `append_once` needs.
-fn deliver_first(outboxes: Path, attendant: Str) -> PageKey {
+// writes the same line, as `add_page` needs.
+fn deliver_first(outboxes: Path, attendant: Str) -> Receipt {
   (key, page) = database.state().first_in_line(attendant)
     else panic("an attendant only has a job while a page is in their line")
-  outbox.append_once("{outboxes}/{attendant}.jsonl", outbox_line(key, page)) catch e {
-    fail e.error()
-  }
-
-  key
+  outbox.add_page(outboxes, key, page) catch e { fail e.error() }
 }
 
-fn finish(edit state: State, edit tx: Tx, attendant: Text, delivered: PageKey) {
-  state.remove_delivered(delivered)
+fn finish(edit state: State, edit tx: Tx, attendant: Text, receipt: Receipt) {
+  state.remove_delivered(receipt)
   if state.first_in_line(attendant) is not none { Deliveries {}.add(edit tx, attendant, attendant) }
-}
-
-data OutboxEntry is Json {
-  send: Text,
-  pager: Text,
-  message: Text,
-  sent_at: Moment,
-  held_until: Moment?,
-}
-
-fn outbox_line(key: PageKey, page: Page) -> Text {
-  (send, pager) = key
-  entry = OutboxEntry {
-    send,
-    pager,
-    message: page.message,
-    sent_at: page.sent_at,
-    held_until: page.hold_until,
-  }
-
-  "{json.encode(entry)}\n"
 }

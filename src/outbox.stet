@@ -1,5 +1,48 @@
-// Adds a line to an outbox file once, however many tries that takes.
+// Adds a page to an outbox file once, however many tries that takes.
 import io
+import json { Json }
+import ./state { Page, PageKey }
+
+// Says that a page is in its outbox, on disk. Only `add_page` makes one, and a page can't leave the
+// queue without it.
+pub type Receipt { pub readonly key: PageKey }
+
+// After a failure, try the same page again before any other of that attendant's.
+pub fn add_page(outboxes: Path, key: PageKey, page: Page) -> Receipt {
+  claim if succeeds {
+    result.key == key and any append_once(file, line) returned _ {
+      file == outbox_file(outboxes, page.attendant) and line == outbox_line(key, page).bytes
+    }
+  }
+
+  claim append_once.calls.size <= 1
+
+  append_once(outbox_file(outboxes, page.attendant), outbox_line(key, page))
+  Receipt { key }
+}
+
+fn outbox_file(outboxes: Path, attendant: Str) -> Path { "{outboxes}/{attendant}.jsonl" }
+
+data OutboxEntry is Json {
+  send: Text,
+  pager: Text,
+  message: Text,
+  sent_at: Moment,
+  held_until: Moment?,
+}
+
+fn outbox_line(key: PageKey, page: Page) -> Text {
+  (send, pager) = key
+  entry = OutboxEntry {
+    send,
+    pager,
+    message: page.message,
+    sent_at: page.sent_at,
+    held_until: page.hold_until,
+  }
+
+  "{json.encode(entry)}\n"
+}
 
 // What a try has to do, given how the file ends.
 type Step =
@@ -11,7 +54,7 @@ type Step =
 // Returns once `line` is the file's last line, and is on disk. It ends with its only newline, and
 // differs from the file's other lines. Only the last one is looked at, so after a failure, try the
 // same line again before any other.
-pub fn append_once(file: Path, line: [u8]) {
+fn append_once(file: Path, line: [u8]) {
   var outbox = io.open_appender(file)
 
   // The extra byte shows whether the last line is longer than ours.

@@ -2,6 +2,7 @@
 import server/saved_state
 import server/store
 import ./draft { Order }
+import ./outbox { Receipt }
 import ./page { Attendant, Message }
 import ./protocol { Refusal }
 
@@ -68,6 +69,13 @@ pub State is saved_state.Stored {
       is_intact,
     )
     proved require kept_intact
+
+    leaves_in_turn = after.pages.all_changes(before.pages, (key, was, page) => {
+      if was is some(removed) and page is none { before.is_first(key, removed) } else { true }
+    })
+
+    kept_leaving = tx.keeps_rule("a page only leaves from the front of its line", leaves_in_turn)
+    proved require kept_leaving
   }
 }
 
@@ -127,6 +135,10 @@ pub fn State.release(edit self, key: PageKey, turn: Str, now: Moment) {
     @pages.row(key)?.turn is not none
   }
 
+  claim every other: PageKey {
+    if other != key { @pages.row(other) == (old @pages).row(other) }
+  }
+
   _ = @pages.update(key, page => {
     if page.turn is none and is_due(page.hold_until, now) { page.turn = turn }
   })
@@ -156,7 +168,17 @@ pub fn State.first_in_line(self, attendant: Str) -> (PageKey, Page)? {
   @pages.all_by(it => it.line).under(attendant).limit(1).to_list().first()
 }
 
-pub fn State.remove_delivered(edit self, key: PageKey) {
-  if @pages.get(key)?.turn is none { panic("only a page that's in line is delivered") }
-  @pages.remove(key)
+fn State.is_first(self, key: PageKey, page: Page) -> Bool {
+  @first_in_line(page.attendant) is some((first_key, _)) and first_key == key
+}
+
+pub fn State.remove_delivered(edit self, receipt: Receipt) {
+  // The page that was written leaves, and the others stay as they were.
+  claim every key: PageKey {
+    @pages.row(key) == if key == receipt.key { none } else { (old @pages).row(key) }
+  }
+
+  page = @pages.get(receipt.key) else panic("a page is only delivered once")
+  if not @is_first(receipt.key, page) { panic("a page is only delivered when it's first in line") }
+  @pages.remove(receipt.key)
 }

@@ -28,11 +28,12 @@ test "held pages can't fill the queue, and a send that doesn't fit queues nothin
 }
 
 // Returns whether the rules allow this edit at noon, when ("held", "0") is held until one o'clock
-// and ("due", "0") is in line.
+// and Maria's line has ("due", "0") and then ("later", "0").
 fn is_allowed<E>(make_edit: fn(edit State) fails E | Refusal | roster.BadLine) -> Bool {
   var before = State {}
   before.queue(order_for(1, noon + 1h), "held", noon)
   before.queue(order_for(1, none), "due", noon)
+  before.queue(order_for(1, none), "later", noon)
 
   var after = copy before, tx = saved_state.fake_tx("", noon)
   make_edit(edit after)
@@ -55,5 +56,13 @@ test "the rules refuse to lose a held page, or to alter any" {
 
   expect not is_allowed(state => {
     _ = state.pages.update(("due", "0"), page => { page.turn = "sooner" })
+  })
+}
+
+test "the rules refuse to remove a page that isn't first in line" {
+  expect not is_allowed(state => state.pages.remove(("later", "0")))
+  expect not is_allowed(state => {
+    state.pages.remove(("due", "0"))
+    state.pages.remove(("later", "0"))
   })
 }
