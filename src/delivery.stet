@@ -4,16 +4,11 @@
 // pages arrive in order, and an outbox that's stuck holds up nobody else's. A held page isn't in
 // any line until it's due.
 import tasks
-import server/jobs
+import server/jobs { Queue }
 import server/saved_state { Tx }
 import ./draft { Order }
 import ./outbox { Receipt }
-import ./state { database, PageKey, State }
-
-// Each job's owner and value are the attendant's name.
-data Deliveries {}
-
-Deliveries is jobs.Queue { name = "deliveries" }
+import ./state { database, Deliveries, PageKey, State }
 
 const retries = jobs.Options { waits: jobs.doubling(1s, 10s), give_up: :not_ever }
 

@@ -142,6 +142,23 @@ test "an outbox that can't be written keeps its pages queued, and holds up nobod
   })
 }
 
+test "a line keeps its order if the clock is set back, even across a power failure" {
+  with_server(() => {
+    main_host().edit_disk(disk => { disk.denied = ["outbox/maria.jsonl"] })
+    expect codes("desk", ["PAGE 101", "MESS Room 16", "SEND"]) == "250 250 250"
+    move_clock(-1h)
+    expect codes("desk", ["PAGE 101", "MESS Room 14", "SEND"]) == "250 250 250"
+    power_loss()
+    move_clock(-1h)
+    start([])
+    expect codes("later", ["PAGE 101", "MESS Room 12", "SEND"]) == "250 250 250"
+
+    main_host().edit_disk(disk => { disk.denied = [] })
+    wait(15s)
+    expect outbox("maria") == ["101 Room 16", "101 Room 14", "101 Room 12"]
+  })
+}
+
 // `simulate` runs this many times, with the server's tasks in a different order in each.
 test "desks that send at once don't mix up or lose each other's pages" {
   with_server(() => {

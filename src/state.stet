@@ -1,4 +1,5 @@
 // The saved queue of pages, and the rules that every change to it has to follow.
+import server/jobs
 import server/saved_state
 import server/store
 import ./draft { Order }
@@ -41,6 +42,11 @@ pub type State {
 
 pub State is store.Tables
 
+// A job delivers the first page in an attendant's line. Its owner and its value are their name.
+pub data Deliveries {}
+
+pub Deliveries is jobs.Queue { name = "deliveries" }
+
 pub const database = saved_state.Database<State>.new()
 
 pub State is saved_state.Stored {
@@ -76,6 +82,24 @@ pub State is saved_state.Stored {
 
     kept_leaving = tx.keeps_rule("a page only leaves from the front of its line", leaves_in_turn)
     proved require kept_leaving
+
+    // The last two rules depend on the library's ids and jobs, which a proof can't see into.
+    joins_at_back = after.pages.all_changes(before.pages, (_, _, page) => {
+      joined = page else return true
+      turn = joined.turn else return true
+      if before.last_turn(joined.attendant) is some(last) { last < turn } else { true }
+    })
+
+    tx.guard_rule("a page joins its line at the back", joins_at_back)
+
+    // With no job a line would never move, and with two a page could be written twice.
+    has_one_job = after.pages.all_changes(before.pages, (_, was, page) => {
+      changed = page else was else return true
+      is_waiting = after.first_in_line(changed.attendant) is not none
+      Deliveries {}.count_for(tx, changed.attendant) == if is_waiting { 1 } else { 0 }
+    })
+
+    tx.guard_rule("an attendant has one job if a page is in line, and otherwise none", has_one_job)
   }
 }
 
@@ -166,6 +190,10 @@ pub fn State.first_in_line(self, attendant: Str) -> (PageKey, Page)? {
   }
 
   @pages.all_by(it => it.line).under(attendant).limit(1).to_list().first()
+}
+
+fn State.last_turn(self, attendant: Str) -> Text? {
+  @pages.all_by(it => it.line).under(attendant).reversed().limit(1).values().first()?.turn
 }
 
 fn State.is_first(self, key: PageKey, page: Page) -> Bool {

@@ -27,42 +27,68 @@ test "held pages can't fill the queue, and a send that doesn't fit queues nothin
   expect state.pages.size() == 200_000
 }
 
-// Returns whether the rules allow this edit at noon, when ("held", "0") is held until one o'clock
-// and Maria's line has ("due", "0") and then ("later", "0").
-fn is_allowed<E>(make_edit: fn(edit State) fails E | Refusal | roster.BadLine) -> Bool {
+// Returns the name of the first rule that this edit breaks at noon, if it leaves Maria that many
+// jobs. Before it, ("held", "0") is held until one o'clock, and her line has ("due", "0") and then
+// the other sends in `behind`.
+fn broken_rule<E>(
+  behind: [Text] = ["later"],
+  job_count: Size = 1,
+  make_edit: fn(edit State) fails E | Refusal | roster.BadLine,
+) -> Text {
   var before = State {}
   before.queue(order_for(1, noon + 1h), "held", noon)
   before.queue(order_for(1, none), "due", noon)
-  before.queue(order_for(1, none), "later", noon)
+  for send_id in behind { before.queue(order_for(1, none), send_id, noon) }
 
   var after = copy before, tx = saved_state.fake_tx("", noon)
   make_edit(edit after)
+  for _ in 0..job_count { Deliveries {}.add(edit tx, "maria", "maria") }
   saved_state.run_rules(before, after, edit tx)
-  tx.broken_rule is none
+  "{tx.broken_rule?.text() else "none"}"
 }
 
 test "the rules refuse a page that joins a line early" {
-  expect is_allowed(state => state.queue(order_for(1, noon), "new", noon))
-  expect not is_allowed(state => state.queue(order_for(1, noon + 1ms), "new", noon + 1ms))
-  expect not is_allowed(state => state.release(("held", "0"), "turn", noon + 1h))
+  rule = "a held page doesn't join a line early"
+  expect broken_rule(state => state.queue(order_for(1, noon), "new", noon)) == "none"
+  expect broken_rule(state => state.queue(order_for(1, noon + 1ms), "new", noon + 1ms)) == rule
+  expect broken_rule(state => state.release(("held", "0"), "turn", noon + 1h)) == rule
 }
 
 test "the rules refuse to lose a held page, or to alter any" {
-  expect is_allowed(state => state.pages.remove(("due", "0")))
-  expect not is_allowed(state => state.pages.remove(("held", "0")))
-  expect not is_allowed(state => {
+  rule = "a queued page only changes by joining a line, and isn't removed before that"
+  expect broken_rule(state => state.pages.remove(("due", "0"))) == "none"
+  expect broken_rule(state => state.pages.remove(("held", "0"))) == rule
+  expect broken_rule(state => {
     _ = state.pages.update(("held", "0"), page => { page.hold_until = noon })
-  })
+  }) == rule
 
-  expect not is_allowed(state => {
+  expect broken_rule(state => {
     _ = state.pages.update(("due", "0"), page => { page.turn = "sooner" })
-  })
+  }) == rule
 }
 
 test "the rules refuse to remove a page that isn't first in line" {
-  expect not is_allowed(state => state.pages.remove(("later", "0")))
-  expect not is_allowed(state => {
+  rule = "a page only leaves from the front of its line"
+  expect broken_rule(state => state.pages.remove(("later", "0"))) == rule
+  expect broken_rule(job_count: 0, state => {
     state.pages.remove(("due", "0"))
     state.pages.remove(("later", "0"))
-  })
+  }) == rule
+}
+
+test "the rules refuse a page that joins ahead of another" {
+  expect broken_rule(state => state.queue(order_for(2, none), "new", noon)) == "none"
+  expect broken_rule(state => state.queue(order_for(1, none), each("ahead", "in between"), noon))
+    == "a page joins its line at the back"
+}
+
+test "the rules want one job for a line that has pages, and none for one that's empty" {
+  rule = "an attendant has one job if a page is in line, and otherwise none"
+  job_count = each(0..=2)
+  expect broken_rule(job_count: job_count, state => state.queue(order_for(1, none), "new", noon))
+    == if job_count == 1 { "none" } else { rule }
+  expect broken_rule(job_count: job_count, state => state.pages.remove(("due", "0")))
+    == if job_count == 1 { "none" } else { rule }
+  expect broken_rule(behind: [], job_count: job_count, state => state.pages.remove(("due", "0")))
+    == if job_count == 0 { "none" } else { rule }
 }
