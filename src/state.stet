@@ -112,30 +112,41 @@ fn has_room(queued: Size, adding: Size, is_held: Bool) -> Bool {
   queued + adding <= if is_held { max_pages_for_a_hold } else { max_pages }
 }
 
+spec fn must_wait(order: Order, now: Moment) -> Bool {
+  order.hold_until is some(until) and now < until
+}
+
+// Each recipient has a page, which says what was ordered. It's in line at once, with the send's id
+// as its turn, unless its hold time is still to come.
+pub spec fn State.has_pages_of(self, order: Order, send_id: Str, now: Moment) -> Bool {
+  every recipient in order.recipients {
+    @pages.row((send_id, recipient.pager)) is some(page)
+      and page.attendant == recipient.attendant
+      and page.message == order.message
+      and page.sent_at == now
+      and page.hold_until == order.hold_until
+      and if must_wait(order, now) { page.turn is none } else { page.turn == send_id }
+  }
+}
+
+// The pages that were queued are as they were, and there are this many more.
+pub spec fn State.only_adds(self, before: State, count: Int) -> Bool {
+  @pages.size() == before.pages.size() + count and every key: PageKey {
+    if before.pages.row(key) is some(page) { @pages.row(key) == page }
+  }
+}
+
+// Holds can't take the room that's kept for due pages.
+pub spec fn State.has_room_for(self, order: Order, now: Moment) -> Bool {
+  @pages.size() + order.recipients.size <= if must_wait(order, now) { 100_000 } else { 200_000 }
+}
+
 // `send_id` comes from `tx.new_id()`.
 pub fn State.queue(edit self, order: Order, send_id: Str, now: Moment) fails Refusal {
-  // Each recipient gets one page, which says what was ordered. It's in line at once unless its hold
-  // time is still to come.
-  spec must_wait = order.hold_until is some(until) and now < until
-  claim if succeeds {
-    every recipient in order.recipients {
-      @pages.row((send_id, recipient.pager)) is some(page)
-        and page.attendant == recipient.attendant
-        and page.message == order.message
-        and page.hold_until == order.hold_until
-        and (page.turn is none) == must_wait
-    }
-  }
-
-  // Nobody else gets one, and the pages that were already queued stay as they were.
-  claim @pages.size() == old @pages.size() + if succeeds { order.recipients.size } else { 0 }
-  claim every key: PageKey {
-    if (old @pages).row(key) is some(page) { @pages.row(key) == page }
-  }
-
-  // Only a full queue refuses a send, and holds can't take the room that's kept for due pages.
-  claim succeeds
-    == (old @pages.size() + order.recipients.size <= if must_wait { 100_000 } else { 200_000 })
+  // Each recipient gets one page and nobody else gets any, unless the queue is full.
+  claim if succeeds { @has_pages_of(order, send_id, now) }
+  claim @only_adds(old self, if succeeds { order.recipients.size } else { 0 })
+  claim succeeds == (old self).has_room_for(order, now)
 
   is_held = not is_due(order.hold_until, now)
   if not has_room(@pages.size(), order.recipients.size, is_held) { fail Refusal.queue_full }

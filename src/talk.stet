@@ -4,6 +4,7 @@ import net
 import zone { Zone }
 import server/listener
 import server/rules
+import server/saved_state { Database }
 import ./delivery
 import ./draft { Draft, Order }
 import ./protocol { Refusal }
@@ -24,6 +25,12 @@ pub data Hotel { roster: Roster, zone: Zone }
 
 // A reply, and whether the connection closes after it.
 type Reply = carry_on(Text) | hang_up(Text)
+
+spec fn Reply.is_250(self) -> Bool {
+  match self {
+    :carry_on(text) | :hang_up(text) => text.starts_with("250")
+  }
+}
 
 pub fn handle_connection(edit connection: listener.Connection, hotel: Hotel) {
   var draft = Draft()
@@ -67,16 +74,32 @@ fn respond(edit draft: Draft, hotel: Hotel, line: [u8]) -> Reply fails Refusal {
 }
 
 fn send(order: Order) -> Reply fails Refusal {
-  database.change(
-    rules.no_caller(),
-    (state, tx) => delivery.accept(edit state, edit tx, order),
-  ) catch error.Error(e) {
+  // The order is saved at most once, and the reply is 250 exactly when it has been.
+  claim before save(saved) { saved == order }
+  claim save.calls.size == 1
+  claim (succeeds and result.is_250()) == (save returned _)
+
+  // A refusal says that nothing was queued, so it's never given for a change that may be saved.
+  claim if fails {
+    save failed Refusal or any save(_) failed error.Error(e) { e.had_no_effect() }
+  }
+
+  save(order) catch error.Error(e) {
     Log.line("can't queue a page: {e}")
     if e.had_no_effect() { fail Refusal.not_queued }
     return :hang_up("421 Gateway unavailable, the message may have been queued")
   }
 
   :carry_on("250 Message queued")
+}
+
+// Returns once the order's pages are on disk.
+fn save(order: Order) {
+  claim before delivery.accept(_, _, accepted) { accepted == order }
+  claim Database.change.calls.size == 1
+  claim if succeeds { Database.change returned _ and delivery.accept returned _ }
+
+  database.change(rules.no_caller(), (state, tx) => delivery.accept(edit state, edit tx, order))
 }
 
 // The listener calls this when a connection ends, unless `handle_connection` returned.
