@@ -34,25 +34,38 @@ spec fn Draft.names(self, pager: PagerId) -> Bool {
   any recipient in @recipients { recipient.pager == pager }
 }
 
-pub fn Draft.new() -> Draft { Draft {} }
+// A pager can be added if it's on the roster and there's room for it.
+pub spec fn Draft.can_add(self, roster: Roster, pager: PagerId) -> Bool {
+  roster.attendants.has(pager) and (@names(pager) or @recipients.size < 1_000)
+}
+
+// The pager has joined the recipients once, with its own attendant, and nothing else has changed.
+pub spec fn Draft.has_added(self, before: Draft, roster: Roster, pager: PagerId) -> Bool {
+  if before.names(pager) { return self == before }
+  @recipients.last() is some(added)
+    and @recipients == before.recipients + [added]
+    and added.pager == pager
+    and roster.attendants.get(pager) == added.attendant
+    and @message == before.message
+    and @hold_until == before.hold_until
+}
+
+pub spec fn Draft.is_complete(self) -> Bool { @recipients.size > 0 and @message is not none }
+
+pub spec fn Order.is_from(self, draft: Draft) -> Bool {
+  @recipients == draft.recipients and draft.message == @message and @hold_until == draft.hold_until
+}
+
+pub fn Draft.new() -> Draft {
+  claim result.is_empty()
+
+  Draft {}
+}
 
 // A pager that's named again is accepted again, and still gets one page.
 pub fn Draft.add_pager(edit self, roster: Roster, pager: PagerId) fails Refusal {
-  // A pager is accepted exactly when it's on the roster and there's room for it.
-  spec has_room = old @names(pager) or old @recipients.size < max_recipients
-  claim succeeds == (roster.attendants.has(pager) and has_room)
-
-  // It joins the recipients, with its own attendant, and nothing else changes.
-  claim if succeeds and not old @names(pager) {
-    @recipients.last() is some(added)
-      and @recipients == old @recipients + [added]
-      and added.pager == pager
-      and roster.attendants.get(pager) == added.attendant
-  } else {
-    @recipients == old @recipients
-  }
-
-  claim @message == old @message and @hold_until == old @hold_until
+  claim succeeds == (old self).can_add(roster, pager)
+  claim if succeeds { @has_added(old self, roster, pager) } else { self == old self }
 
   recipient = roster.find(pager) else fail Refusal.unknown_pager
   if @recipients.any(earlier => earlier.pager == pager) { return }
@@ -87,12 +100,8 @@ pub fn Draft.reset(edit self) {
 // was refused leaves nothing to the next room's.
 pub fn Draft.take_order(edit self) -> Order fails Refusal {
   claim @is_empty()
-  claim succeeds == (old @recipients.size > 0 and old @message is not none)
-  claim if succeeds {
-    result.recipients == old @recipients
-      and old @message == result.message
-      and result.hold_until == old @hold_until
-  }
+  claim succeeds == (old self).is_complete()
+  claim if succeeds { result.is_from(old self) }
 
   Draft { recipients, message, hold_until } = replace(edit self, Draft {})
   if recipients.is_empty() { fail Refusal.incomplete }

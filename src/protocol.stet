@@ -21,7 +21,11 @@ pub table Refusal   | code: Int | reason: Str {
   not_queued        | 554       | "Message failed and nothing was queued, start again"
 }
 
-pub fn Refusal.reply(self) -> Text { "{@code} {@reason}" }
+pub fn Refusal.reply(self) -> Text {
+  claim result.starts_with("5")
+
+  "{@code} {@reason}"
+}
 
 pub const help_lines: List<Text> = [
   "214 PAGE <pager ID>                adds a recipient",

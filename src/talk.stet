@@ -7,7 +7,7 @@ import server/rules
 import server/saved_state { Database }
 import ./delivery
 import ./draft { Draft, Order }
-import ./protocol { Refusal }
+import ./protocol { Command, Refusal }
 import ./roster { Roster }
 import ./state { database }
 
@@ -33,6 +33,15 @@ spec fn Reply.is_250(self) -> Bool {
 }
 
 pub fn handle_connection(edit connection: listener.Connection, hotel: Hotel) {
+  // A client is only told 250 if that's the reply to its latest line.
+  claim before listener.Connection.send(_, bytes) {
+    if bytes.starts_with("250") { last respond returned reply and reply.is_250() }
+  }
+
+  claim before respond(_, _, given) {
+    last listener.Connection.read_line returned line and line == given
+  }
+
   var draft = Draft()
   connection.send("220 SNPP gateway ready\r\n")
   loop {
@@ -46,7 +55,53 @@ pub fn handle_connection(edit connection: listener.Connection, hotel: Hotel) {
   }
 }
 
+// What a command has to do to the draft, and when it has to be accepted.
+spec fn is_obeyed(
+  command: Command,
+  roster: Roster,
+  before: Draft,
+  after: Draft,
+  is_accepted: Bool,
+) -> Bool {
+  match command {
+    :pager(pager) if before.can_add(roster, pager) =>
+      is_accepted and after.has_added(before, roster, pager)
+    :message(message) if before.message is none => is_accepted
+      and after.recipients == before.recipients
+      and after.message == message
+      and after.hold_until == before.hold_until
+    :hold(until) if before.hold_until is none => is_accepted
+      and after.recipients == before.recipients
+      and after.message == before.message
+      and after.hold_until == until
+    :pager(_) | :message(_) | :hold(_) => not is_accepted and after == before
+    :reset => is_accepted and after.is_empty()
+    :send => after.is_empty()
+    :help | :quit => after == before
+  }
+}
+
 fn respond(edit draft: Draft, hotel: Hotel, line: [u8]) -> Reply fails Refusal {
+  // The line is read once, and the draft holds just what has been accepted.
+  claim protocol.parse.calls.size == 1
+  claim before protocol.parse(parsed, _) { parsed == line }
+  claim every protocol.parse(_, _) returned command {
+    is_obeyed(command, hotel.roster, old draft, draft, succeeds and result.is_250())
+  }
+
+  claim if protocol.parse failed { fails and draft == old draft }
+
+  // SEND sends what was entered, once, if that's complete. No other command sends anything.
+  claim before send(order) { protocol.parse returned :send and order.is_from(old draft) }
+  claim send.calls.size <= 1
+  claim after protocol.parse(_, _) returned :send {
+    if (old draft).is_complete() { send called } else { send never called }
+  }
+
+  // The reply to SEND is the one that `send` gave.
+  claim every send(_) returned reply { succeeds and result == reply }
+  claim if succeeds { send returned _ or not protocol.parse returned :send }
+
   // Whatever becomes of a SEND or a RESE, the next room's page inherits nothing.
   claim if protocol.parse returned :send | :reset { draft.is_empty() }
 
