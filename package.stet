@@ -5,3 +5,16 @@ limits src/main.stet
   may listen on $--listen
   may read $BACKUP_SENT, $--roster, /etc/localtime, /usr/share/zoneinfo
   may edit $--data, $--outbox
+
+  // Every change to the queue goes through the functions whose claims cover it, and is saved.
+  only src/talk may use server/saved_state.Database.change
+  only src/talk may use src/delivery.accept
+  only src/delivery may use src/state.State.queue, src/state.State.release, src/state.State.remove_delivered
+  nobody may use saved_state.Tx.skip_proof, saved_state.Tx.rollback, saved_state.Tx.dry_run
+
+  // The rule about jobs only looks at lines that change, so nothing else may add or remove a job.
+  only src/delivery may use jobs.Queue.add, jobs.Queue.run, jobs.when_due
+  nobody may use jobs.Queue.remove_for, jobs.Queue.cancel
+
+  // A page that's written some other way could be early, or a repeat.
+  only src/delivery may use src/outbox.add_page
