@@ -40,6 +40,8 @@
 - Outboxes are private to the server's user, and are never trimmed. One may be moved away, and the
   next page starts a new one. If that happens between a crash or a failed write and the retry, the
   last page can be in both, with the same `send` and `pager`.
+- A retry after a crash or a failed write cuts the page's line off the end of the outbox, and writes
+  it again. So a program that follows an outbox may see it shrink for a moment.
 - A line of over 4,096 bytes, or one that takes over 30 seconds to arrive, gets 421 and closes the
   connection. A client that speaks HTTP or TLS is cut off after the greeting.
 - A bad roster stops the server from starting, with exit code 2 and the line's number.

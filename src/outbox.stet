@@ -46,8 +46,7 @@ fn outbox_line(key: PageKey, page: Page) -> Text {
 
 // What a try has to do, given how the file ends.
 type Step =
-  | keep                      // An earlier try wrote the whole line.
-  | replace_last(size: Size)  // An earlier try left this many bytes of it.
+  | replace_last(size: Size)  // An earlier try left this many bytes of the line.
   | append
   | append_on_new_line  // Someone else left a line unfinished, which isn't ours to remove.
 
@@ -63,7 +62,6 @@ fn append_once(file: Path, line: [u8]) {
     outbox.file.read_exact(outbox.size - tail_size, tail_size) else fail io.error(file, :changed)
 
   match next_step(tail, line) {
-    :keep => {}
     :replace_last(size) => {
       outbox.cut_to(outbox.size - size)
       outbox.add(line)
@@ -80,7 +78,8 @@ fn next_step(tail: [u8], line: [u8]) -> Step {
   (before, after) = tail[..tail.size - 1].cut_last('\n')
   last_line = if after is none { tail } else { tail[before.size + 1..] }
 
-  if last_line == line { return :keep }
+  // Even a whole line is written again. If its sync failed it may read back and yet not be on disk,
+  // and no later sync would save it.
   if is_remnant(last_line, line) { return :replace_last(last_line.size) }
   if tail.ends_with("\n") { :append } else { :append_on_new_line }
 }

@@ -29,3 +29,18 @@ test "an unfinished line that someone else wrote is kept" {
   note = each("note", "page 1", "a longer line that ends in page")
   expect after_appending(note) == "{note}\npage 2\n"
 }
+
+test "a line is on disk once a try succeeds, even if a bad disk failed the one before" {
+  append_once("outbox", "page 1\n")
+
+  // The sync fails, and so does the cut that would take back its bytes, which still read back.
+  Disk.failing_syncs = 1
+  Disk.truncate_and_reopen.answer_next(:failed(:other))
+  expect append_once("outbox", "page 2\n") fails _
+  expect io.read_text("outbox") == "page 1\npage 2\n"
+  Disk.lose_added_bytes()
+
+  append_once("outbox", "page 2\n")
+  Disk.restart(0)
+  expect io.read_text("outbox") == "page 1\npage 2\n"
+}
