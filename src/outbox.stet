@@ -54,6 +54,19 @@ type Step =
 // differs from the file's other lines. Only the last one is looked at, so after a failure, try the
 // same line again before any other.
 fn append_once(file: Path, line: [u8]) {
+  // It only returns after adding the line to this file and syncing it.
+  claim if succeeds { io.Appender.sync returned _ }
+  claim before io.open_appender(opened, _, _, _) { opened == file }
+  claim before io.Appender.sync(turn) { turn.added == line or turn.added == ['\n'] + line }
+  claim before io.Appender.add(_, _) { io.Appender.sync never called }
+
+  // It only cuts off what `next_step` found of an earlier try.
+  claim before io.Appender.cut_to(turn, size) {
+    io.Appender.add never called
+      and last next_step returned :replace_last(found)
+      and size == turn.size - found
+  }
+
   var outbox = io.open_appender(file)
 
   // The extra byte shows whether the last line is longer than ours.
@@ -74,6 +87,23 @@ fn append_once(file: Path, line: [u8]) {
 }
 
 fn next_step(tail: [u8], line: [u8]) -> Step {
+  // What's cut off is this line's bytes or zeros, so another page's line never is.
+  claim if result is :replace_last(size) {
+    size <= min(tail.size, line.size) and every i in 0..size {
+      byte = tail[tail.size - size + i]
+      byte == line[i] or byte == 0
+    }
+  }
+
+  // If the last line is already this one, it isn't added a second time.
+  spec is_one_line = line.size > 0 and not line[..line.size - 1].has('\n')
+  claim if is_one_line and (tail == line or tail == ['\n'] + line) {
+    result == :replace_last(line.size)
+  }
+
+  // It isn't joined to the end of another line.
+  claim if result is :append { tail.is_empty() or tail.last() == some('\n') }
+
   if tail.is_empty() { return :append }
   (before, after) = tail[..tail.size - 1].cut_last('\n')
   last_line = if after is none { tail } else { tail[before.size + 1..] }

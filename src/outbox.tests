@@ -44,3 +44,31 @@ test "a line is on disk once a try succeeds, even if a bad disk failed the one b
   Disk.restart(0)
   expect io.read_text("outbox") == "page 1\npage 2\n"
 }
+
+// Each of `failing_changes` lets that many writes, cuts and syncs through, and fails the next.
+type FewChanges = Int where 0 <= it <= 3
+data Trouble { failing_changes: [FewChanges; 2], power_cut_seed: u8? }
+type Troubles = List<Trouble> where it.size <= 5
+
+test "an outbox ends up with each line once, after any run of failures and power cuts" (
+  troubles: Troubles,
+  is_long: Bool,
+) {
+  padding = "x".repeat(if is_long { 3_000 } else { 0 })  // so that a line spans the disk's blocks
+  lines = List.filled_by(3, i => "page {i}{padding}\n")
+  append_once("outbox", lines[0])
+
+  // A try that succeeds is repeated too, as it is when the server dies before it saves the receipt.
+  for trouble in troubles {
+    Disk.failing_changes = trouble.failing_changes.map(count => Int(count))
+    append_once("outbox", lines[1]) catch _ {}
+    Disk.failing_changes = []
+    Disk.lose_added_bytes()
+    if trouble.power_cut_seed is some(seed) { Disk.restart(seed) }
+  }
+
+  append_once("outbox", lines[1])
+  append_once("outbox", lines[2])
+  Disk.restart(0)
+  expect io.read_text("outbox") == lines.join("")
+}
