@@ -1,10 +1,11 @@
 // These tests run the real main on a simulated network, disk and clock.
+import io
 import json
 import tasks
 import zone
 import server/scenarios {
-  checkpoint, close, day, kill, main_host, move_clock, power_loss, read_file, run_command,
-  send_sigterm, set_disk_fault, start, stored_rows, wait, write_bytes, write_file,
+  becomes_true, checkpoint, close, day, kill, main_host, move_clock, power_loss, read_file,
+  run_command, send_sigterm, set_disk_fault, start, stored_rows, wait, write_bytes, write_file,
 }
 
 with scenarios
@@ -34,9 +35,13 @@ fn codes(connection: Str, commands: [Str]) -> Text {
 
 fn queued_count() -> Int { stored_rows("pages").size }
 
+fn outbox_lines(attendant: Str) -> List<Text> {
+  (read_file("outbox/{attendant}.jsonl") else "").lines().map(line => "{line}")
+}
+
 // Returns the pager and the message of each line in an attendant's outbox.
 fn outbox(attendant: Str) -> List<Text> {
-  (read_file("outbox/{attendant}.jsonl") else "").lines().map(line => {
+  outbox_lines(attendant).map(line => {
     entry = json.try_decode<Delivered>(line) else return "damaged: {line}"
     "{entry.pager} {entry.message}"
   })
@@ -96,6 +101,10 @@ test "the server doesn't start on a bad roster" {
   })
 }
 
+test "the server doesn't start without its roster" {
+  scenarios.run(main, autostart: false, () => { expect run_command(arguments).exit_code == 2 })
+}
+
 test "each accepted recipient gets one page, however often it's named" {
   with_server(() => {
     expect codes("desk", ["PAGE 101", "PAGE 999", "PAGE 102", "PAGE 101"]) == "250 550 250 250"
@@ -139,6 +148,38 @@ test "an outbox that can't be written keeps its pages queued, and holds up nobod
     main_host().edit_disk(disk => { _ = disk.folders.swap_remove("outbox/maria.jsonl") })
     wait(15s)
     expect outbox("maria") == ["101 Room 12", "101 Room 14"]
+  })
+}
+
+fn move_outbox(attendant: Str, new_name: Str) {
+  main_host().run_function(() => io.rename("outbox/{attendant}.jsonl", "outbox/{new_name}.jsonl"))
+}
+
+test "once an outbox is moved away, the next page starts a new one" {
+  with_server(() => {
+    expect codes("desk", ["PAGE 101", "MESS Room 12", "SEND"]) == "250 250 250"
+    move_outbox("maria", "moved")
+    expect codes("desk", ["PAGE 101", "MESS Room 14", "SEND"]) == "250 250 250"
+    expect outbox("moved") == ["101 Room 12"] and outbox("maria") == ["101 Room 14"]
+  })
+}
+
+test "if an outbox is moved between a crash and the retry, only its last page is in both" {
+  with_server(() => {
+    expect codes("desk", ["PAGE 101", "MESS Room 12", "SEND"]) == "250 250 250"
+    set_disk_fault(:slow(2s))
+    expect codes("desk", ["PAGE 101", "PAGE 104", "MESS Room 14"]) == "250 250 250"
+    _ = exchange("desk", "SEND\r\n")
+    expect becomes_true(10s, () => outbox("maria").size == 2)
+    kill()
+    set_disk_fault(:ok)
+    move_outbox("maria", "moved")
+
+    start([])
+    wait(15s)
+    expect outbox("moved") == ["101 Room 12", "101 Room 14"]
+    expect outbox("maria") == ["101 Room 14", "104 Room 14"]
+    expect outbox_lines("moved").last() == outbox_lines("maria").first()
   })
 }
 
@@ -332,6 +373,26 @@ test "a connection that's silent for five minutes is closed, and its entries are
   })
 }
 
+// A byte arrives every few seconds, so the connection is never silent for long.
+test "a line may take 30 seconds to arrive, counting from its first byte" {
+  with_server(() => {
+    expect codes("desk", ["PAGE 101", "MESS Room 12"]) == "250 250"
+    wait(1m)
+    for letter in ["S", "E", "N", "D"] {
+      expect exchange("desk", letter) == ""  // This takes a second.
+      wait(6s)
+    }
+
+    is_in_time = each(true, false)
+    wait(if is_in_time { 1.5s } else { 2.5s })
+    reply = write_bytes("desk", "\r\n", 1s)
+    expect reply.bytes()
+      == if is_in_time { "250 Message queued\r\n" } else { "421 Timeout, goodbye\r\n" }
+    expect reply.is_closed() == not is_in_time
+    expect outbox("maria") == if is_in_time { ["101 Room 12"] } else { [] }
+  })
+}
+
 test "a client that hangs up partway through SEND sends nothing" {
   with_server(() => {
     expect codes("desk", ["PAGE 101", "MESS Room 12"]) == "250 250"
@@ -354,6 +415,16 @@ test "a web page can't send a page by posting to the port" {
   with_server(() => {
     post = ["POST / HTTP/1.1", "Host: hotel", "", "PAGE 101", "MESS Room 12", "SEND"]
     expect codes("browser", post) == ""
+    expect outbox("maria") == []
+  })
+}
+
+test "a client that speaks TLS is cut off after the greeting" {
+  with_server(() => {
+    expect exchange("browser", "") == "220 SNPP gateway ready\r\n"
+    hello: List<u8> = [0x16, 3, 1, 0, 0x40, 1, 0, 0, 0x3c, 3, 3]
+    reply = write_bytes("browser", concat([hello, "\r\nPAGE 101\r\nMESS x\r\nSEND\r\n"]), 1s)
+    expect reply.bytes() == "" and reply.is_closed()
     expect outbox("maria") == []
   })
 }

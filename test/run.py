@@ -1,8 +1,10 @@
 #!/usr/bin/env python3
 """Tries the built server on real sockets, files and time. The test runner sets PROGRAM and PORT."""
+import fcntl
 import json
 import os
 import socket
+import stat
 import subprocess
 import time
 from concurrent.futures import ThreadPoolExecutor
@@ -10,6 +12,7 @@ from pathlib import Path
 
 PORT = int(os.environ["PORT"])
 PAGERS = [f"{i:064}" for i in range(1000)]
+LEES_PAGERS = [f"L{i:03}" for i in range(300)]
 LONGEST_MESSAGE = "\x01" * 1024  # Each of these takes six bytes in an outbox.
 
 
@@ -48,7 +51,9 @@ def wait_for(attendant, count):
 
 
 roster = ["101 maria", "102 jo"] + [f"{pager} sam" for pager in PAGERS]
+roster += [f"{pager} lee" for pager in LEES_PAGERS]
 Path("roster.txt").write_text("\n".join(roster))
+os.umask(0)  # so that only the server can make its files private
 server = start()
 try:
     # A hundred desks send at once.
@@ -68,6 +73,19 @@ try:
     assert [page["pager"] for page in pages] == PAGERS
     assert all(page["message"] == LONGEST_MESSAGE for page in pages)
 
+    # The outbox is moved away again and again as a send is delivered. No page is lost, and only the
+    # one that's being written can be in both files.
+    send(LEES_PAGERS, "Whole floor")
+    arrived = []
+    while arrived[-1:] != LEES_PAGERS[-1:]:
+        wait_for("lee", min(70, len(LEES_PAGERS) - len(arrived)))
+        os.rename("outbox/lee.jsonl", "outbox/moved.jsonl")
+        with open("outbox/moved.jsonl") as moved:
+            fcntl.flock(moved, fcntl.LOCK_SH)  # This waits for a write that has begun.
+            pagers = [page["pager"] for page in outbox("moved")]
+        arrived += pagers[1:] if pagers[:1] == arrived[-1:] else pagers
+    assert arrived == LEES_PAGERS, arrived
+
     # A held page arrives after its time.
     hold_until = int(time.time()) + 2
     send(["102"], "Late checkout", hold_until)
@@ -76,5 +94,10 @@ try:
 
     server.terminate()
     assert server.wait(timeout=10) == 0
+
+    # The outboxes and the queue are private to the server's user.
+    for folder in [Path("outbox"), Path("data")]:
+        for path in [folder, *folder.rglob("*")]:
+            assert stat.S_IMODE(path.stat().st_mode) == (0o700 if path.is_dir() else 0o600), path
 finally:
     server.kill()
