@@ -17,6 +17,7 @@
 5. After a send or a reset, the next room's page inherits no recipient, message or hold time.
 6. A queued page stays queued until it's in the outbox, through resets, hang-ups and crashes, and it
    gets there once.
+7. An attendant has exactly one delivery job while a page is in their line, and otherwise none.
 
 ## Other rules
 - Only the first four letters of a command count, in either case. SEND, RESE and QUIT get 500 if

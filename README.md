@@ -37,16 +37,49 @@ Anything else gets 500. A connection that's silent for five minutes gets 421 and
 has the finer points.
 
 ## What's proved
+**From a command to the queue**
 - A pager is accepted exactly when it's on the roster as loaded and the send has room for it.
-- After any SEND or RESE, the connection has no recipients, message or hold time.
-- Queueing a send adds exactly one page for each recipient, with the message and hold time that were
-  entered, and leaves the other pages alone. If the queue is full, it adds none.
-- A held page never joins its attendant's line for delivery before its time, by the server's clock,
-  and is never altered or dropped while it waits.
-- A page without a hold joins the line at once. The search for an attendant's next page never picks a
-  held one, and always finds one if any is in line. Holds can't take the queue's last 100,000 places.
+- An accepted PAGE, MESS or HOLD enters just what it gave, and a refused command other than SEND
+  changes nothing. After any SEND or RESE, the connection has no recipients, message or hold time.
+- A 250 to SEND means that one page has been saved for each accepted pager and for no other, with the
+  message and hold time that were entered, and that the other pages were left alone. No other command
+  queues anything.
+- SEND is only refused if nothing was queued. The queue itself only refuses a send when it's full,
+  and holds can't take its last 100,000 places.
 
-These rely on the library's store. The rest is only tested: reading commands, times and the roster,
-that each command is passed to the right function and gets the right reply, that held pages are
-released on time, and that each page in line reaches its outbox once and in order. The tests include
-a model of the protocol, desks that send at once, and simulated crashes, power failures and bad disks.
+These start from a command that has been parsed. Parsing commands, times and the roster is only
+tested. So is the loop that keeps a connection's entries from one line to the next and writes each
+reply, though it's proved never to turn another reply into a 250.
+
+**In the queue**
+- A held page never joins its attendant's line for delivery before its time, by the server's clock,
+  and is never altered or dropped while it waits. A page that's already due joins the line at once.
+- The search for an attendant's next page never picks a held one. If any is in line, it finds the one
+  with the earliest turn.
+- No change to the store can remove a page that isn't first in its line. Sending and releasing remove
+  none, and finishing a delivery removes just the page that has been written.
+
+**From the queue to an outbox**
+- Only the page that's first in line is written, and it doesn't count as written until its line has
+  been added to the file and synced.
+- A retry cuts nothing off the end that it read but that same line, or a torn copy of it, and doesn't
+  add the line after a whole copy.
+
+Reading the file's end, the file's name and the line's JSON are only tested.
+
+All of these rely on the library's store, jobs and files. The limits in package.stet keep other
+modules from changing the queue or adding a page to an outbox except through the proved functions.
+
+## What's checked at run time
+The prover can't see into the library's jobs and ids. So these are checked on every change to a page,
+and a change that breaks one isn't saved:
+- An attendant has exactly one delivery job if they have a page in line, and otherwise none.
+- A page joins its line at the back, so that the order of turns is the order of sends and releases.
+
+## What's only tested
+- That jobs run and holds are released on time, and so that each page does reach its outbox, once and
+  in order. The tests include a model of the whole server, desks that send at once, real kills, and
+  simulated crashes, power failures and bad disks.
+- The order of the pages within one send, and of holds that end together.
+- An outbox that's moved away, the privacy of the server's files, the limits on a line's size and
+  time, idle connections, clients that speak HTTP or TLS, and shutdown.

@@ -18,3 +18,4 @@ limits src/main.stet
 
   // A page that's written some other way could be early, or a repeat.
   only src/delivery may use src/outbox.add_page
+  only src/main, src/outbox may use files

@@ -72,6 +72,9 @@ fn deliver_first(outboxes: Path, attendant: Str) -> Receipt {
   }
 
   claim outbox.add_page.calls.size <= 1
+  claim if succeeds {
+    any outbox.add_page(_, _, _) returned receipt { result.key == receipt.key }
+  }
 
   (key, page) = database.state().first_in_line(attendant)
     else panic("an attendant only has a job while a page is in their line")

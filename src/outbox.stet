@@ -60,11 +60,16 @@ fn append_once(file: Path, line: [u8]) {
   claim before io.Appender.sync(turn) { turn.added == line or turn.added == ['\n'] + line }
   claim before io.Appender.add(_, _) { io.Appender.sync never called }
 
-  // It only cuts off what `next_step` found of an earlier try.
+  // It cuts off just what `next_step` found of an earlier try, before it adds the line.
+  claim before next_step(_, wanted) { wanted == line }
   claim before io.Appender.cut_to(turn, size) {
     io.Appender.add never called
       and last next_step returned :replace_last(found)
       and size == turn.size - found
+  }
+
+  claim before io.Appender.add(_, _) {
+    last next_step returned step and (step is not :replace_last(_) or io.Appender.cut_to returned _)
   }
 
   var outbox = io.open_appender(file)

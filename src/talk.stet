@@ -152,9 +152,16 @@ fn send(order: Order) -> Reply fails Refusal {
 fn save(order: Order) {
   claim before delivery.accept(_, _, accepted) { accepted == order }
   claim Database.change.calls.size == 1
-  claim if succeeds { Database.change returned _ and delivery.accept returned _ }
+  claim succeeds == (Database.change returned _)
+  claim if succeeds { delivery.accept returned _ }
 
-  database.change(rules.no_caller(), (state, tx) => delivery.accept(edit state, edit tx, order))
+  database.change(rules.no_caller(), (state, tx) => {
+    // The store may run this more than once, and saves only one of the runs.
+    claim delivery.accept.calls.size == 1
+    claim succeeds == (delivery.accept returned _)
+
+    delivery.accept(edit state, edit tx, order)
+  })
 }
 
 // The listener calls this when a connection ends, unless `handle_connection` returned.
