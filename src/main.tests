@@ -273,6 +273,25 @@ test "a held page doesn't hold up one that's due sooner" {
   })
 }
 
+// Sends Maria this many pages with the same hold, and returns them as her outbox should show them.
+fn hold_many(count: Size, hold: Str) -> List<Text> {
+  sends = List.filled_by(count, i => "PAGE 101\r\nMESS Room {i}\r\n{hold}\r\nSEND\r\n")
+  _ = exchange("desk", sends.join(""))
+  expect becomes_true(10s, () => queued_count() == count)
+  List.filled_by(count, i => "101 Room {i}")
+}
+
+test "holds that end together keep their order, though a slow disk makes their releases late" {
+  with_server(() => {
+    pages = hold_many(40, hold_for(1m))
+    set_disk_fault(:slow(500ms))
+    wait(70s)
+    set_disk_fault(:ok)
+    wait(5s)
+    expect outbox("maria") == pages
+  })
+}
+
 test "the next room's page inherits nothing from a send, a refused send or a reset" {
   with_server(() => {
     before = each(["MESS Room 12", "SEND"], ["RESE", "RESE"], ["MESS", "SEND"], ["MESS x", "RESE"])
