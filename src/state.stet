@@ -24,14 +24,24 @@ pub data Page {
   turn: Text?,
 } where turn is not none or hold_until is not none
 
-// `line` has the attendant and the turn of each page that's due, and `held` has the other pages.
-pub data PageIndexes { line: store.Index<(Text, Text)>, held: store.Due }
+fn Page.hold_end(self) -> Moment {
+  @hold_until else panic("a page with no turn has a hold time")
+}
+
+pub data PageIndexes {
+  line: store.Index<(Text, Text)>,     // the attendant and the turn of each page that's due
+  holds: store.Index<(Text, Moment)>,  // the attendant and the hold time of each other page
+  held: store.Due,                     // when to release each of those
+}
 
 pub PageIndexes is store.Indexes<PageKey, Page> {
   fn add_keys(edit self, _key: PageKey, page: Page) {
     match page.turn {
       some(turn) => @line.add((page.attendant, turn))
-      none => @held.add(page.hold_until)
+      none => {
+        @holds.add((page.attendant, page.hold_end()))
+        @held.add(page.hold_until)
+      }
     }
   }
 }
@@ -83,7 +93,19 @@ pub State is saved_state.Stored {
     kept_leaving = tx.keeps_rule("a page only leaves from the front of its line", leaves_in_turn)
     proved require kept_leaving
 
-    // The last two rules depend on the library's ids and jobs, which a proof can't see into.
+    // The other rules depend on the library's ids and jobs, which a proof can't see into.
+    is_released_in_order = after.pages.all_changes(before.pages, (key, was, page) => {
+      released = was else return true
+      if released.turn is not none or page?.turn is none { return true }
+      (next_key, next) = after.first_held(released.attendant) else return true
+      (released.hold_end(), key) < (next.hold_end(), next_key)
+    })
+
+    tx.guard_rule(
+      "an attendant's holds are released by time and then by send",
+      is_released_in_order,
+    )
+
     joins_at_back = after.pages.all_changes(before.pages, (_, _, page) => {
       joined = page else return true
       turn = joined.turn else return true
@@ -201,6 +223,11 @@ pub fn State.first_in_line(self, attendant: Str) -> (PageKey, Page)? {
   }
 
   @pages.all_by(it => it.line).under(attendant).limit(1).to_list().first()
+}
+
+// Holds go by their times, then by their sends, and then by their pagers' IDs.
+pub fn State.first_held(self, attendant: Str) -> (PageKey, Page)? {
+  @pages.all_by(it => it.holds).under(attendant).limit(1).to_list().first()
 }
 
 fn State.last_turn(self, attendant: Str) -> Text? {

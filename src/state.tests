@@ -82,6 +82,25 @@ test "the rules refuse a page that joins ahead of another" {
     == "a page joins its line at the back"
 }
 
+test "the rules refuse to release a hold ahead of one that ends sooner, or was sent sooner" {
+  var before = State {}
+  for (send_id, until) in [("c", noon - 1m), ("a", noon), ("b", noon)] {
+    before.queue(order_for(1, until), send_id, noon - 1h)
+  }
+
+  released = each("c", "ca", "cab", "a", "b", "cb", "ab")
+  var after = copy before, tx = saved_state.fake_tx("", noon)
+  for send_id in released.chars { after.release(("{send_id}", "0"), tx.new_id(), noon) }
+  Deliveries {}.add(edit tx, "maria", "maria")
+  saved_state.run_rules(before, after, edit tx)
+  expect "{tx.broken_rule?.text() else "none"}"
+    == if "cab".starts_with(released) {
+      "none"
+    } else {
+      "an attendant's holds are released by time and then by send"
+    }
+}
+
 test "the rules want one job for a line that has pages, and none for one that's empty" {
   rule = "an attendant has one job if a page is in line, and otherwise none"
   job_count = each(0..=2)
