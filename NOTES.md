@@ -32,8 +32,8 @@
 - A hold's year is 20YY, its seconds may be left out, and a time in the past means now. A local time
   that a clock change repeats or skips has its later meaning.
 - An attendant's pages arrive in the order that they were sent or released from a hold. Those of
-  one send go by their pagers' IDs. Holds are released in the order of their times and then of their
-  sends, unless saving a release fails.
+  one send go by their pagers' IDs. An attendant's holds are released in the order of their times
+  and then of their sends.
 - A page goes to the attendant who had the pager when it was sent, even if the roster changes.
 - If SEND gets 421 or no reply, its pages may have been queued, and sending again may repeat them.
 - The queue takes 200,000 pages, and a held send is refused if it would take it past 100,000.

@@ -75,6 +75,7 @@ The prover can't see into the library's jobs and ids. So these are checked on ev
 and a change that breaks one isn't saved:
 - An attendant has exactly one delivery job if they have a page in line, and otherwise none.
 - A page joins its line at the back, so that the order of turns is the order of sends and releases.
+- A held page isn't released while one of that attendant's earlier holds is still waiting.
 
 ## What's only tested
 - That jobs run and holds are released on time, and so that each page does reach its outbox, once and

@@ -11,6 +11,7 @@ import ./outbox { Receipt }
 import ./state { database, Deliveries, PageKey, State }
 
 const retries = jobs.Options { waits: jobs.doubling(1s, 10s), give_up: :not_ever }
+const max_releases_per_change = 100  // A send has to wait for the change that's running.
 
 // Call this in a change.
 pub fn accept(edit state: State, edit tx: Tx, order: Order) {
@@ -26,19 +27,46 @@ pub fn accept(edit state: State, edit tx: Tx, order: Order) {
   for recipient in order.recipients { ensure_job(state, edit tx, recipient.attendant) }
 }
 
+// `jobs.when_due` calls this for each page whose hold has ended, but not in order once it falls
+// behind. So this first releases the attendant's earlier holds. If there are too many for one
+// change, the page gets another try.
 fn release(edit state: State, edit tx: Tx, key: PageKey) {
-  // A page whose time has come joins its line, and no other is touched.
-  claim if (old state).pages.row(key)?.hold_until is some(until) and until <= old tx.now {
-    state.pages.row(key)?.turn is not none
-  }
-
+  // No page is removed, and those that were in line stay as they were.
   claim every other: PageKey {
-    if other != key { state.pages.row(other) == (old state).pages.row(other) }
+    if (old state).pages.row(other) is some(page) {
+      if page.turn is none {
+        state.pages.row(other) is not none
+      } else {
+        state.pages.row(other) == page
+      }
+    }
   }
 
-  page = state.pages.get(key) else panic("a page that's due is in the queue")
-  state.release(key, tx.new_id(), tx.now)
-  ensure_job(state, edit tx, page.attendant)
+  // The attendant's first hold joins their line if its time has come.
+  claim if (old state).pages.row(key) is some(page)
+      and (old state).first_held(page.attendant) is some((first, first_page))
+      and first_page.hold_until is some(until)
+      and until <= old tx.now {
+    state.pages.row(first)?.turn is not none
+  }
+
+  attendant = state.pages.get(key)?.attendant else panic("a page that's due is in the queue")
+  for done in 0..max_releases_per_change {
+    invariant if done == 0 { identical(state, old state) }
+    invariant if done > 0
+        and (old state).first_held(attendant) is some((oldest, page))
+        and page.hold_until is some(until)
+        and until <= old tx.now {
+      state.pages.row(oldest)?.turn is not none
+    }
+
+    (first, _) = state.first_held(attendant) else panic("a page is only released while it's held")
+    state.release(first, tx.new_id(), tx.now)
+    if first == key { break }
+  }
+
+  state.put_off(key)
+  ensure_job(state, edit tx, attendant)
 }
 
 fn ensure_job(state: State, edit tx: Tx, attendant: Str) {

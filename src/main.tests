@@ -292,6 +292,18 @@ test "holds that end together keep their order, though a slow disk makes their r
   })
 }
 
+test "they keep their order when there are more than one change can release" {
+  set_time_limit(120s)
+  with_server(() => {
+    pages = hold_many(150, hold_for(1m))
+    kill()
+    wait(2m)
+    start([])
+    wait(15s)
+    expect outbox("maria") == pages
+  })
+}
+
 test "the next room's page inherits nothing from a send, a refused send or a reset" {
   with_server(() => {
     before = each(["MESS Room 12", "SEND"], ["RESE", "RESE"], ["MESS", "SEND"], ["MESS x", "RESE"])

@@ -22,6 +22,7 @@ pub data Page {
   sent_at: Moment,
   hold_until: Moment?,
   turn: Text?,
+  release_delay: Duration = 0s,  // how long after its hold time the next try to release it is
 } where turn is not none or hold_until is not none
 
 fn Page.hold_end(self) -> Moment {
@@ -40,7 +41,7 @@ pub PageIndexes is store.Indexes<PageKey, Page> {
       some(turn) => @line.add((page.attendant, turn))
       none => {
         @holds.add((page.attendant, page.hold_end()))
-        @held.add(page.hold_until)
+        @held.add(page.hold_end() + page.release_delay)
       }
     }
   }
@@ -76,8 +77,11 @@ pub State is saved_state.Stored {
     is_intact = after.pages.all_changes(before.pages, (_, was, page) => match (was, page) {
       (none, _) => true
       (some(removed), none) => removed.turn is not none
-      (some(earlier), some(later)) => later
-        == Page { ..earlier, turn: earlier.turn else later.turn }
+      (some(earlier), some(later)) => later == Page {
+        ..earlier,
+        turn: earlier.turn else later.turn,
+        release_delay: later.release_delay,
+      }
     })
 
     kept_intact = tx.keeps_rule(
@@ -201,6 +205,13 @@ pub fn State.release(edit self, key: PageKey, turn: Str, now: Moment) {
   })
 }
 
+// If this page is still held, the next try to release it comes a second later than the last.
+pub fn State.put_off(edit self, key: PageKey) {
+  _ = @pages.update(key, page => {
+    if page.turn is none { page.release_delay += 1s }
+  })
+}
+
 // The pages of one send share a turn, and go by their pagers' IDs.
 pub fn State.first_in_line(self, attendant: Str) -> (PageKey, Page)? {
   // It's one of this attendant's own pages, and never one that's held.
@@ -227,6 +238,10 @@ pub fn State.first_in_line(self, attendant: Str) -> (PageKey, Page)? {
 
 // Holds go by their times, then by their sends, and then by their pagers' IDs.
 pub fn State.first_held(self, attendant: Str) -> (PageKey, Page)? {
+  claim if result is some((key, page)) {
+    @pages.row(key) == page and page.attendant == attendant and page.turn is none
+  }
+
   @pages.all_by(it => it.holds).under(attendant).limit(1).to_list().first()
 }
 

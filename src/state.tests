@@ -1,7 +1,7 @@
 import ./draft { Draft }
 import ./roster
 
-const noon = Moment.from_seconds(1_800_014_400)
+pub const noon = Moment.from_seconds(1_800_014_400)
 
 // Returns an order for this many of Maria's pagers, whose IDs count up from 0.
 fn order_for(count: Size, hold_until: Moment?) -> Order {
@@ -11,6 +11,13 @@ fn order_for(count: Size, hold_until: Moment?) -> Order {
   draft.set_message("Room 12")
   if hold_until is some(until) { draft.set_hold(until) }
   draft.take_order()
+}
+
+// Returns a queue in which this many sends to Maria are held until noon, with ids from "000" up.
+pub fn held_until_noon(count: Size) -> State {
+  var state = State {}
+  for i in 0..count { state.queue(order_for(1, noon), i.zero_pad(3), noon - 1h) }
+  state
 }
 
 test "held pages can't fill the queue, and a send that doesn't fit queues nothing" {
