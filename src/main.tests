@@ -355,6 +355,20 @@ test "a hold goes by the date, even if the clock is set back or the server is do
   })
 }
 
+// The store's own time stands still through a step back of up to a minute.
+test "a hold that's entered just after the clock is set back isn't early, and blocks nothing" {
+  with_server(() => {
+    expect codes("desk", ["PAGE 102", "MESS Room 10", "SEND"]) == "250 250 250"
+    move_clock(-each(10s, 50s, 1h))
+    expect codes("desk", ["PAGE 101", "MESS Held", hold_for(7s), "SEND"]) == "250 250 250 250"
+    expect codes("desk", ["PAGE 101", "MESS Due", "SEND"]) == "250 250 250"
+    wait(3s)
+    expect outbox("maria") == ["101 Due"]
+    wait(1m)
+    expect outbox("maria") == ["101 Due", "101 Held"]
+  })
+}
+
 test "whatever fails as a hold ends, each page arrives once, and a later hold stays" {
   with_server(() => {
     expect codes("desk", ["PAGE 101", "MESS Later", hold_for(day), "SEND"]) == "250 250 250 250"
