@@ -23,6 +23,9 @@ pub fn accept(edit state: State, edit tx: Tx, order: Order) {
   claim state.only_adds(old state, if succeeds { order.recipients.size } else { 0 })
   claim succeeds == (old state).has_room_for(order, old tx.now)
 
+  // A hold is never judged by a time that the machine's clock hasn't reached.
+  claim before State.queue(_, _, _, now) { last Clock.now() returned clock and now <= clock }
+
   state.queue(order, tx.new_id(), tx.now)
   for recipient in order.recipients { ensure_job(state, edit tx, recipient.attendant) }
 }
@@ -49,6 +52,9 @@ fn release(edit state: State, edit tx: Tx, key: PageKey) {
       and until <= old tx.now {
     state.pages.row(first)?.turn is not none
   }
+
+  // A hold is never judged by a time that the machine's clock hasn't reached.
+  claim before State.release(_, _, _, now) { last Clock.now() returned clock and now <= clock }
 
   attendant = state.pages.get(key)?.attendant else panic("a page that's due is in the queue")
   for done in 0..max_releases_per_change {
