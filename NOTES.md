@@ -31,6 +31,7 @@
   sends anyway gets no hold from it.
 - A hold's year is 20YY, its seconds may be left out, and a time in the past means now. A local time
   that a clock change repeats or skips has its later meaning.
+- Just after the clock is set back by under a minute, a hold may end up to that much late.
 - An attendant's pages arrive in the order that they were sent or released from a hold. Those of
   one send go by their pagers' IDs. An attendant's holds are released in the order of their times
   and then of their sends.

@@ -13,26 +13,36 @@ import ./state { database, Deliveries, PageKey, State }
 const retries = jobs.Options { waits: jobs.doubling(1s, 10s), give_up: :not_ever }
 const max_releases_per_change = 100  // A send has to wait for the change that's running.
 
+// `tx.now` stands still when the clock is set back by up to a minute, so it can be ahead of it.
+fn time_now(tx: Tx) -> Moment {
+  claim last Clock.now() returned clock and result == min(tx.now, clock.round_down(1ms))
+
+  min(tx.now, Clock.now().round_down(1ms))  // An outbox's times are in whole milliseconds.
+}
+
 // Call this in a change.
 pub fn accept(edit state: State, edit tx: Tx, order: Order) {
   // Each recipient gets one page and nobody else gets any, unless the queue is full.
   claim if succeeds {
-    any Tx.new_id(_) returned send_id { state.has_pages_of(order, send_id, old tx.now) }
+    any Tx.new_id(_) returned send_id {
+      last time_now returned now and state.has_pages_of(order, send_id, now)
+    }
   }
 
   claim state.only_adds(old state, if succeeds { order.recipients.size } else { 0 })
-  claim succeeds == (old state).has_room_for(order, old tx.now)
+  claim last time_now returned now and succeeds == (old state).has_room_for(order, now)
 
   // A hold is never judged by a time that the machine's clock hasn't reached.
   claim before State.queue(_, _, _, now) { last Clock.now() returned clock and now <= clock }
 
-  state.queue(order, tx.new_id(), tx.now)
+  now = time_now(tx)
+  state.queue(order, tx.new_id(), now)
   for recipient in order.recipients { ensure_job(state, edit tx, recipient.attendant) }
 }
 
 // `jobs.when_due` calls this for each page whose hold has ended, but not in order once it falls
 // behind. So this first releases the attendant's earlier holds. If there are too many for one
-// change, the page gets another try.
+// change, or the clock has just been set back, the page gets another try.
 fn release(edit state: State, edit tx: Tx, key: PageKey) {
   // No page is removed, and those that were in line stay as they were.
   claim every other: PageKey {
@@ -46,28 +56,30 @@ fn release(edit state: State, edit tx: Tx, key: PageKey) {
   }
 
   // The attendant's first hold joins their line if its time has come.
-  claim if (old state).pages.row(key) is some(page)
-      and (old state).first_held(page.attendant) is some((first, first_page))
-      and first_page.hold_until is some(until)
-      and until <= old tx.now {
-    state.pages.row(first)?.turn is not none
-  }
+  claim last time_now returned now
+    and if (old state).pages.row(key) is some(page)
+        and (old state).first_held(page.attendant) is some((first, first_page))
+        and first_page.hold_until is some(until)
+        and until <= now {
+          state.pages.row(first)?.turn is not none
+        }
 
   // A hold is never judged by a time that the machine's clock hasn't reached.
   claim before State.release(_, _, _, now) { last Clock.now() returned clock and now <= clock }
 
   attendant = state.pages.get(key)?.attendant else panic("a page that's due is in the queue")
+  now = time_now(tx)
   for done in 0..max_releases_per_change {
     invariant if done == 0 { identical(state, old state) }
     invariant if done > 0
         and (old state).first_held(attendant) is some((oldest, page))
         and page.hold_until is some(until)
-        and until <= old tx.now {
+        and until <= now {
       state.pages.row(oldest)?.turn is not none
     }
 
     (first, _) = state.first_held(attendant) else panic("a page is only released while it's held")
-    state.release(first, tx.new_id(), tx.now)
+    state.release(first, tx.new_id(), now)
     if first == key { break }
   }
 
