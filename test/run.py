@@ -16,15 +16,16 @@ LEES_PAGERS = [f"L{i:03}" for i in range(300)]
 LONGEST_MESSAGE = "\x01" * 1024  # Each of these takes six bytes in an outbox.
 
 
-def start():
+def start(**settings):
     flags = f"--listen 127.0.0.1:{PORT} --roster roster.txt --data data --outbox outbox"
-    process = subprocess.Popen([os.environ["PROGRAM"], *flags.split()], stdout=subprocess.PIPE)
+    command = [os.environ["PROGRAM"], *flags.split()]
+    process = subprocess.Popen(command, stdout=subprocess.PIPE, env=os.environ | settings)
     assert process.stdout.readline().startswith(b"listening on")
     return process
 
 
-def send(pagers, message, hold_until=None):
-    """Makes one send on a connection of its own, and expects every command to be accepted."""
+def try_send(pagers, message, hold_until=None):
+    """Makes one send on a connection of its own, and returns the code of the reply to SEND."""
     commands = [f"PAGE {pager}" for pager in pagers] + [f"MESS {message}"]
     if hold_until is not None:
         commands.append(time.strftime("HOLD %y%m%d%H%M%S +0000", time.gmtime(hold_until)))
@@ -32,7 +33,13 @@ def send(pagers, message, hold_until=None):
     with socket.create_connection(("127.0.0.1", PORT), timeout=30) as client:
         client.sendall("".join(f"{command}\r\n" for command in commands).encode())
         codes = [reply[:3] for reply in client.makefile()]
-    assert codes == ["220"] + ["250"] * (len(commands) - 1) + ["221"], codes
+    assert codes[:-2] == ["220"] + ["250"] * (len(commands) - 2) and codes[-1] == "221", codes
+    return codes[-2]
+
+
+def send(pagers, message, hold_until=None):
+    code = try_send(pagers, message, hold_until)
+    assert code == "250", code
 
 
 def outbox(attendant):
@@ -99,5 +106,18 @@ try:
     for folder in [Path("outbox"), Path("data")]:
         for path in [folder, *folder.rglob("*")]:
             assert stat.S_IMODE(path.stat().st_mode) == (0o700 if path.is_dir() else 0o600), path
+
+    # Holds that take all the memory that they can leave room for the largest send that's due.
+    for memory in ["48M", "64M", "128M"]:
+        server = start(STET_MEMORY=memory)
+        for pagers in [LEES_PAGERS, ["102"]]:
+            while (code := try_send(pagers, LONGEST_MESSAGE, time.time() + 86_400)) == "250":
+                pass
+            assert code == "554", code
+        count = len(outbox("sam"))
+        send(PAGERS, LONGEST_MESSAGE)
+        wait_for("sam", count + len(PAGERS))
+        server.terminate()
+        assert server.wait(timeout=10) == 0
 finally:
     server.kill()
