@@ -38,6 +38,7 @@
 - A page goes to the attendant who had the pager when it was sent, even if the roster changes.
 - If SEND gets 421 or no reply, its pages may have been queued, and sending again may repeat them.
 - The queue takes 200,000 pages, and a held send is refused if it would take it past 100,000.
+  A held send is also refused once memory is within 8 MB of 70% full.
 - An outbox that can't be written is tried again about every ten seconds, for as long as it takes.
 - The outboxes and folders that the server creates are private to its user. One that's already there
   keeps its mode.

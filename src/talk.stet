@@ -2,6 +2,7 @@
 import error
 import net
 import zone { Zone }
+import server/config
 import server/listener
 import server/rules
 import server/saved_state { Database }
@@ -12,6 +13,7 @@ import ./roster { Roster }
 import ./state { database }
 
 const max_line_size = 4_096
+const memory_kept_for_due_pages = 8 << 20  // The largest send takes under 2 MB.
 
 pub const options: listener.Options = listener.Options {
   idle_timeout: 5m,
@@ -151,9 +153,19 @@ fn send(order: Order) -> Reply fails Refusal {
 // Returns once the order's pages are on disk.
 fn save(order: Order) {
   claim before delivery.accept(_, _, accepted) { accepted == order }
-  claim Database.change.calls.size == 1
+  claim Database.change.calls.size <= 1
   claim succeeds == (Database.change returned _)
   claim if succeeds { delivery.accept returned _ }
+
+  // Only a send with a hold is kept from the store, and only for lack of memory.
+  claim if Database.change never called {
+    order.hold_until is not none and config.has_memory_for_growth returned false
+  }
+
+  is_held = order.hold_until is some(until) and Clock.now() < until
+  if is_held and not config.has_memory_for_growth(memory_kept_for_due_pages) {
+    fail Refusal.queue_full
+  }
 
   database.change(rules.no_caller(), (state, tx) => {
     // The store may run this more than once, and saves only one of the runs.
