@@ -164,6 +164,20 @@ test "once an outbox is moved away, the next page starts a new one" {
   })
 }
 
+test "once the whole folder of outboxes is moved away, the next page starts a new one" {
+  with_server(() => {
+    expect codes("desk", ["PAGE 101", "MESS Room 12", "SEND"]) == "250 250 250"
+    main_host().run_function(() => io.rename("outbox", "moved"))
+    expect codes("desk", ["PAGE 101", "PAGE 102", "MESS Room 14", "SEND"]) == "250 250 250 250"
+    expect outbox("maria") == ["101 Room 14"] and outbox("jo") == ["102 Room 14"]
+
+    power_loss()
+    start([])
+    wait(15s)
+    expect outbox("maria") == ["101 Room 14"] and outbox("jo") == ["102 Room 14"]
+  })
+}
+
 test "if an outbox is moved between a crash and the retry, only its last page is in both" {
   with_server(() => {
     expect codes("desk", ["PAGE 101", "MESS Room 12", "SEND"]) == "250 250 250"
