@@ -42,9 +42,9 @@
 - An outbox that can't be written is tried again about every ten seconds, for as long as it takes.
 - The outboxes and folders that the server creates are private to its user. One that's already there
   keeps its mode.
-- Outboxes are never trimmed. One may be moved away, and the next page starts a new one. If that
-  happens during a write, or between a crash or a failed write and the retry, the last page can be in
-  both, with the same `send` and `pager`.
+- Outboxes are never trimmed. One may be moved away, and so may their folder, and the next page
+  starts a new one. If that happens during a write, or between a crash or a failed write and the
+  retry, the last page can be in both, with the same `send` and `pager`.
 - A retry after a crash or a failed write cuts the page's line off the end of the outbox, and writes
   it again. So a program that follows an outbox may see it shrink for a moment.
 - A line of over 4,096 bytes, or one that takes over 30 seconds to arrive, gets 421 and closes the

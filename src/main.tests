@@ -326,6 +326,7 @@ test "the next room's page inherits nothing from a send, a refused send or a res
 
     expect codes("desk", ["PAGE 101", "MESS Room 14", "SEND", "RESE", "QUIT"])
       == "250 250 250 250 221"
+    wait(1s)  // QUIT ends the exchange at once, and doesn't wait for the delivery.
     expect outbox("maria") == ["101 Room 14"]
     wait(1m)
     expect outbox("jo") == if was_sent { ["102 Room 12"] } else { [] }

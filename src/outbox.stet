@@ -17,7 +17,11 @@ pub fn add_page(outboxes: Path, key: PageKey, page: Page) -> Receipt {
 
   claim append_once.calls.size <= 1
 
-  append_once(outbox_file(outboxes, page.attendant), outbox_line(key, page))
+  // The folder may have been moved away too. Even if it's there, its name may not be on disk yet.
+  outbox = outbox_file(outboxes, page.attendant)
+  if not io.exists(outbox) { io.make_folders(outboxes) }
+
+  append_once(outbox, outbox_line(key, page))
   Receipt { key }
 }
 
