@@ -13,6 +13,7 @@ from pathlib import Path
 PORT = int(os.environ["PORT"])
 PAGERS = [f"{i:064}" for i in range(1000)]
 LEES_PAGERS = [f"L{i:03}" for i in range(300)]
+TEMPS = [f"temp{i}" for i in range(600)]  # more than the server delivers to at once
 LONGEST_MESSAGE = "\x01" * 1024  # Each of these takes six bytes in an outbox.
 
 
@@ -59,6 +60,7 @@ def wait_for(attendant, count):
 
 roster = ["101 maria", "102 jo"] + [f"{pager} sam" for pager in PAGERS]
 roster += [f"{pager} lee" for pager in LEES_PAGERS]
+roster += [f"{temp} {temp}" for temp in TEMPS]
 Path("roster.txt").write_text("\n".join(roster))
 os.umask(0)  # so that only the server can make its files private
 server = start()
@@ -92,6 +94,20 @@ try:
             pagers = [page["pager"] for page in outbox("moved")]
         arrived += pagers[1:] if pagers[:1] == arrived[-1:] else pagers
     assert arrived == LEES_PAGERS, arrived
+
+    # Outboxes that readers keep locked hold up nobody else's, and get their pages afterward.
+    locks = [os.open(f"outbox/{temp}.jsonl", os.O_CREAT, 0o600) for temp in TEMPS]
+    for lock in locks:
+        fcntl.flock(lock, fcntl.LOCK_SH)
+    send(TEMPS, "Staff meeting")
+    sent_at = time.monotonic()
+    send(["101"], "Room 100")
+    wait_for("maria", 101)
+    assert time.monotonic() - sent_at < 30, "locked outboxes held up another"
+    for lock in locks:
+        os.close(lock)
+    for temp in TEMPS:
+        assert [page["message"] for page in wait_for(temp, 1)] == ["Staff meeting"]
 
     # A held page arrives after its time.
     hold_until = int(time.time()) + 2
