@@ -76,7 +76,9 @@ fn append_once(file: Path, line: [u8]) {
     last next_step returned step and (step is not :replace_last(_) or io.Appender.cut_to returned _)
   }
 
-  var outbox = io.open_appender(file)
+  // Only so many tries run at once, so one that waited long for a reader's lock would hold up
+  // others.
+  var outbox = io.open_appender(file, wait: 1s)
 
   // The extra byte shows whether the last line is longer than ours.
   tail_size = min(outbox.size, line.size + 1)
