@@ -25,6 +25,12 @@ test "a pager ID is one word, with no PIN" {
   expect read_line(each("PAGE", "PAGE 101 1234", "PAGE {"1".repeat(65)}")) fails :invalid_pager
 }
 
+test "white space of any kind around a message is dropped, and isn't a message by itself" {
+  space = each(" ", "\t", "\u{b}", "\u{a0}", "\u{2003}", "\u{3000}")
+  expect read_line("MESS {space}Room{space}12{space}") == :message("Room{space}12")
+  expect read_line("MESS {space}") fails :invalid_message
+}
+
 test "a message is 1 to 1,024 bytes of UTF-8" {
   expect read_line("MESS {"x".repeat(1_024)}") is :message(_)
   expect read_line(each("MESS", "MESS  ", "MESS {"x".repeat(1_025)}")) fails :invalid_message
