@@ -1,4 +1,5 @@
 // The words of the Simple Network Paging Protocol (RFC 1861): its commands and our replies.
+import unicode
 import zone { Zone }
 import ./hold_time
 import ./page { Message, PagerId }
@@ -62,4 +63,4 @@ fn without_argument(take command: Command, argument: [u8]) -> Command fails Refu
 
 fn parse_pager(argument: [u8]) -> PagerId? { PagerId.of(try argument.utf8()) }
 
-fn parse_message(argument: [u8]) -> Message? { Message.of(try argument.utf8()) }
+fn parse_message(argument: [u8]) -> Message? { Message.of(unicode.trim(try argument.utf8())) }
