@@ -8,6 +8,15 @@
 - **Does a refused SEND make the connection forget?** SPEC.md says "after a send", where elsewhere it
   says "an accepted send". We forget after every SEND. Otherwise a room whose only pager was refused
   would leave its message and hold time to the next room's page.
+- **Should a refused HOLD make SEND fail?** Today it doesn't. So a client that doesn't read the 550
+  to `HOLD 270106230000 -6` gets its page sent at once. Refusing that SEND would be safer for holds,
+  but a client that means to send without the hold would have to start again.
+- **How far ahead may a hold be?** Any time up to 2099 is accepted, and a held page can't be listed or
+  canceled. So a mistyped year keeps a page queued for decades, and 100,000 such pages stop all holds.
+- **Should one stuck outbox be able to fill the queue?** All attendants share it, and the log doesn't
+  say whose outbox is failing. A limit for each attendant would refuse sends that are accepted today.
+- **Will anything else move or add to an outbox?** If so, a page can be repeated, as below. Its reader
+  can drop a repeat by `send` and `pager`. A file for each page would avoid the second case.
 
 ## Rules that must always hold
 1. When my send is accepted, each pager that was accepted gets exactly one page, and no other does.
@@ -31,7 +40,8 @@
   sends anyway gets no hold from it.
 - A hold's year is 20YY, its seconds may be left out, and a time in the past means now. A local time
   that a clock change repeats or skips has its later meaning.
-- Just after the clock is set back by under a minute, a hold may end up to that much late.
+- Just after the clock is set back by under a minute, a hold may end up to that much late. A page
+  that has joined its line stays there, however far the clock is then set back.
 - An attendant's pages arrive in the order that they were sent or released from a hold. Those of
   one send go by their pagers' IDs. An attendant's holds are released in the order of their times
   and then of their sends.
@@ -40,13 +50,16 @@
 - The queue takes 200,000 pages, and a held send is refused if it would take it past 100,000.
   A held send is also refused once memory is within 8 MB of 70% full.
 - An outbox that can't be written is tried again about every ten seconds, for as long as it takes.
+  That includes one that a reader has locked, and a link that leads out of the folder.
 - The outboxes and folders that the server creates are private to its user. One that's already there
   keeps its mode.
 - Outboxes are never trimmed. One may be moved away, and so may their folder, and the next page
-  starts a new one. If that happens during a write, or between a crash or a failed write and the
-  retry, the last page can be in both, with the same `send` and `pager`.
-- A retry after a crash or a failed write cuts the page's line off the end of the outbox, and writes
-  it again. So a program that follows an outbox may see it shrink for a moment.
+  starts a new one.
+- A write is retried if it fails, or if a crash or a shutdown on a slow disk interrupts it. The retry
+  cuts the page's line off the end of the outbox, and writes it again. So a program that follows an
+  outbox may see it shrink for a moment.
+- A page can be written twice, with the same `send` and `pager`, if its outbox is moved during the
+  write or before the retry, or if something else adds a line to the file before the retry.
 - A line of over 4,096 bytes, or one that takes over 30 seconds to arrive, gets 421 and closes the
   connection. A client that speaks HTTP or TLS is cut off after the greeting.
 - A bad roster stops the server from starting, with exit code 2 and the line's number.

@@ -22,6 +22,7 @@ Then, in another bash:
 - **An outbox** is NAME.jsonl, with a line of JSON for each page. Its fields are `send` (an id that
   the pages of one send share), `pager`, `message`, `sent_at`, and `held_until` if there was a hold.
 - **There's no sign-in,** so listen only where the front desk alone can connect.
+- **The queue is kept in memory too.** Allow 512 MB for a full one. With less, it takes fewer pages.
 
 | Command | What it does | Replies |
 |-|-|-|
@@ -44,8 +45,8 @@ has the finer points.
 - A 250 to SEND means that one page has been saved for each accepted pager and for no other, with the
   message and hold time that were entered, and that the other pages were left alone. No other command
   queues anything.
-- SEND is only refused if nothing was queued. The queue itself only refuses a send when it's full,
-  and holds can't take its last 100,000 places.
+- SEND is only refused if nothing was queued. The queue has 200,000 places, and holds can't take the
+  last 100,000. A send that fits is refused only if memory is short or the store fails.
 
 These start from a command that has been parsed. Parsing commands, times and the roster is only
 tested. So is the loop that keeps a connection's entries from one line to the next and writes each
@@ -68,7 +69,9 @@ reply, though it's proved never to turn another reply into a 250.
 Reading the file's end, the file's name and the line's JSON are only tested.
 
 All of these rely on the library's store, jobs and files. The limits in package.stet keep other
-modules from changing the queue or adding a page to an outbox except through the proved functions.
+modules from changing the queue except through the proved functions, and let only src/outbox.stet and
+src/main.stet use files. Nothing stops a new function in src/state.stet from removing a line's first
+page unwritten.
 
 ## What's checked at run time
 The prover can't see into the library's jobs and ids. So these are checked on every change to a page,
@@ -81,6 +84,8 @@ and a change that breaks one isn't saved:
 - That jobs run and holds are released on time, and so that each page does reach its outbox, once and
   in order. The tests include a model of the whole server, desks that send at once, real kills, and
   simulated crashes, power failures and bad disks.
-- The order of the pages within one send, and of holds that end together.
-- An outbox that's moved away, the privacy of the server's files, the limits on a line's size and
-  time, idle connections, clients that speak HTTP or TLS, and shutdown.
+- The order of the pages within one send, and of holds that are released in the same change.
+- That holds leave memory for pages that are due. The check comes before the save, so many large held
+  sends at the same instant can overshoot it.
+- An outbox that's moved away or locked, the privacy of the server's files, the limits on a line's
+  size and time, idle connections, clients that speak HTTP or TLS, and shutdown.
