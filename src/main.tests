@@ -343,6 +343,80 @@ test "a second hold time or an invalid one is refused, and the first stands" {
   })
 }
 
+test "a send whose hold was invalid pages nobody, and the next room's page isn't barred or held" {
+  with_server(() => {
+    expect codes("desk", ["PAGE 101", "MESS Room 412", "HOLD 270106230000 -6", "SEND"])
+      == "250 250 550 503"
+    expect codes("desk", ["PAGE 102", "MESS Room 413", "SEND"]) == "250 250 250"
+    expect outbox("jo") == ["102 Room 413"]
+    expect not outbox_lines("jo")[0].contains("held_until")
+    expect outbox("maria") == [] and queued_count() == 0
+  })
+}
+
+test "a send with two hold times pages nobody, even if the first is given again" {
+  with_server(() => {
+    (soon, later) = (hold_for(5s), hold_for(5s + 1h))
+    expect codes("desk", [soon, "PAGE 101", later, "PAGE 102", soon, "MESS Room 414", "SEND"])
+      == "250 250 503 250 250 250 503"
+    wait(2h)
+    expect outbox("maria") == [] and outbox("jo") == [] and queued_count() == 0
+  })
+}
+
+test "a barred send is told about the hold, whatever else it lacks" {
+  with_server(() => {
+    _ = codes("desk", ["HOLD soon", each("PAGE 101", "RESE now"), each("MESS Room 12", "HELP")])
+    reply = exchange("desk", "SEND\r\n")
+    expect reply.starts_with("503 ") and reply.contains("hold")
+  })
+}
+
+test "a client can correct an invalid hold, if it has no hold time yet" {
+  with_server(() => {
+    expect codes("desk", ["PAGE 101", "HOLD", "HOLD soon", hold_for(5s), "MESS Room 415", "SEND"])
+      == "250 550 550 250 250 250"
+    wait(3s)
+    expect outbox("maria") == []
+    wait(2s)
+    expect outbox("maria") == ["101 Room 415"] and queued_count() == 0
+  })
+}
+
+test "the same hold may be given again, in any form" {
+  with_server(() => {
+    (in_gmt, in_chicago) = (hold_for(5s), hold_for(5s - 6h).replace("+0000", "-0600"))
+    expect codes("desk", [in_gmt, "PAGE 101", in_chicago, "PAGE 102", "MESS Room 416", "SEND"])
+      == "250 250 250 250 250 250"
+    wait(3s)
+    expect outbox("maria") == [] and outbox("jo") == []
+    wait(2s)
+    expect outbox("maria") == ["101 Room 416"] and outbox("jo") == ["102 Room 416"]
+    expect queued_count() == 0
+  })
+}
+
+test "a reset lifts the bar, and no refusal but a hold's bars a send" {
+  with_server(() => {
+    expect codes("desk", [hold_for(5s), "HOLD soon", "RESE"]) == "250 550 250"
+    expect codes("desk", ["PAGE 999", "PAGE 101", "MESS Room 417", "MESS again", "SUBJ x", "SEND"])
+      == "550 250 250 503 500 250"
+    expect outbox("maria") == ["101 Room 417"]
+  })
+}
+
+test "a refused hold only bars its own connection's send" {
+  with_server(() => {
+    expect codes("first", [hold_for(5s), "HOLD soon", "PAGE 101", "MESS Room 418"])
+      == "250 550 250 250"
+    expect codes("second", ["PAGE 101", "MESS Room 419", "SEND"]) == "250 250 250"
+    expect outbox("maria") == ["101 Room 419"]
+    expect codes("first", ["SEND"]) == "503"
+    wait(1m)
+    expect outbox("maria") == ["101 Room 419"] and queued_count() == 0
+  })
+}
+
 test "a hold time without an offset is in the server's time zone" {
   with_server(() => {
     send_sigterm()
