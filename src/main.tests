@@ -417,6 +417,36 @@ test "a refused hold only bars its own connection's send" {
   })
 }
 
+type Minutes = Int where -1 <= it <= 2
+type HoldArgument = time(Minutes) | junk(Text)
+type HoldArguments = List<HoldArgument> where it.size <= 4
+
+// This goes by the replies alone, and doesn't know which holds should be refused.
+test "no page goes out after a refused last hold, or before any time that its sender named" (
+  holds: HoldArguments,
+) {
+  set_time_limit(120s)
+  with_server(() => {
+    lines = holds.map(hold => match hold {
+      :time(minutes) => hold_for(1m * minutes)
+      :junk(text) => "HOLD x{text.replace("\n", "")}"
+    })
+
+    replies = codes("desk", ["PAGE 101", "MESS Room 12"] + lines + ["SEND"]).words().list()
+    is_last_hold_refused = replies[replies.size - 2] != "250"
+    expect codes("desk", ["PAGE 102", "MESS Room 14", "SEND"]) == "250 250 250"
+    expect outbox("jo") == ["102 Room 14"]
+
+    for minute in 0..=2 {
+      is_too_soon = holds.any(hold => hold is :time(minutes) and minute < minutes)
+      if is_last_hold_refused or is_too_soon { expect outbox("maria") == [] }
+      wait(1m)
+    }
+
+    expect outbox("maria") == if replies.last() == "250" { ["101 Room 12"] } else { [] }
+  })
+}
+
 test "a hold time without an offset is in the server's time zone" {
   with_server(() => {
     send_sigterm()

@@ -11,7 +11,8 @@ type Desk = front | back
 type Pager = maria | jo | stranger
 type Hold = past | one_hour | two_hours
 
-type Command = page(Pager) | message | hold(Hold) | send | reset
+// `repeat_hold` names the desk's hold time in another form, or a new time if it has none.
+type Command = page(Pager) | message | hold(Hold) | repeat_hold | invalid_hold | send | reset
 
 type Step =
   | enter(Desk, Command)
@@ -22,7 +23,15 @@ type Step =
 
 type Steps = List<Step> where it.size <= 30
 
-data Entries { pagers: Set<Pager> = Set(), message: Text? = none, hold_until: Moment? = none }
+type Bar = open | until_corrected | until_forgotten
+
+data Entries {
+  pagers: Set<Pager> = Set(),
+  message: Text? = none,
+  hold_until: Moment? = none,
+  bar: Bar = :open,
+}
+
 data Sent { pager: Pager, message: Text, due: Moment }
 
 data Model {
@@ -43,21 +52,41 @@ fn Hold.end(self, now: Moment) -> Moment {
   }
 }
 
-// Returns the code of the reply.
+fn Model.repeated_hold(self, desk: Desk) -> Moment {
+  @desks.get(desk)?.hold_until else Hold.one_hour.end(@now)
+}
+
+// This and `Model.enter` return the code of the reply.
+fn Entries.hold(edit self, until: Moment) -> Text {
+  if @hold_until is some(entered) and entered != until {
+    @bar = :until_forgotten
+    return "503"
+  }
+
+  @hold_until = until
+  if @bar is :until_corrected { @bar = :open }
+  "250"
+}
+
 fn Model.enter(edit self, desk: Desk, command: Command, message: Str) -> Text {
+  repeated = @repeated_hold(desk)
   edit entries = @desks.get_or_insert(desk, Entries {})
   match command {
     :page(:stranger) => return "550"
     :page(pager) => _ = entries.pagers.add(pager)
     :message if entries.message is not none => return "503"
     :message => entries.message = message
-    :hold(_) if entries.hold_until is not none => return "503"
-    :hold(hold) => entries.hold_until = hold.end(@now)
+    :hold(hold) => return entries.hold(hold.end(@now))
+    :repeat_hold => return entries.hold(repeated)
+    :invalid_hold => {
+      entries.bar = if entries.hold_until is none { :until_corrected } else { :until_forgotten }
+      return "550"
+    }
     :reset => entries = Entries {}
     :send => {
-      Entries { pagers, message: entered, hold_until } = replace(edit entries, Entries {})
+      Entries { pagers, message: entered, hold_until, bar } = replace(edit entries, Entries {})
       text = entered else return "503"
-      if pagers.is_empty() { return "503" }
+      if pagers.is_empty() or bar is not :open { return "503" }
       for pager in pagers {
         @held.push(Sent { pager, message: text, due: hold_until else @now })
       }
@@ -91,6 +120,8 @@ fn enter_in_both(edit model: Model, desk: Desk, command: Command, message: Str) 
     :page(pager) => "PAGE {pager.name}"
     :message => "MESS {message}"
     :hold(hold) => "HOLD {zone.format("%y%m%d%H%M%S", hold.end(model.now))}"
+    :repeat_hold => "HOLD {zone.format("%y%m%d%H%M%S", model.repeated_hold(desk) - 6h)} -0600"
+    :invalid_hold => "HOLD soon"
     :send => "SEND"
     :reset => "RESE"
   }
@@ -161,6 +192,15 @@ test "they agree when every page has to wait in line" (steps: Steps) {
   set_time_limit(120s)
   compare_with_model(
     [Step.jam_or_mend] + steps.filter(it => it is not :jam_or_mend) + [:jam_or_mend]
+  )
+}
+
+test "they agree on a send after any three holds, and on the next room's" {
+  set_time_limit(120s)
+  holds: List<Command> = [:hold(:past), :hold(:one_hour), :repeat_hold, :invalid_hold]
+  steps = List.filled_by(3, _ => Step.enter(:front, holds[each(0..4)]))
+  compare_with_model(
+    steps + [:page_room(:front, :maria, none), :page_room(:front, :jo, none), :pass_an_hour]
   )
 }
 

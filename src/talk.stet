@@ -100,6 +100,11 @@ fn respond(edit draft: Draft, hotel: Hotel, line: [u8]) -> Reply fails Refusal {
     if (old draft).is_complete() { send called } else { send never called }
   }
 
+  // A refused HOLD never leaves a draft that SEND would send.
+  claim if protocol.parse failed :invalid_time or (protocol.parse returned :hold(_) and fails) {
+    not draft.is_complete()
+  }
+
   // The reply to SEND is the one that `send` gave.
   claim every send(_) returned reply { succeeds and result == reply }
   claim if succeeds { send returned _ or not protocol.parse returned :send }
