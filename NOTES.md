@@ -3,14 +3,11 @@
 ## Open questions
 - **Does a hold cover the whole send, or one pager?** RFC 1861 applies HOLD only to the next PAGE.
   SPEC.md gives the connection one hold time, which lasts until a send or a reset. We follow SPEC.md:
-  a hold covers every recipient of the send, wherever it comes before SEND. A second HOLD is refused
+  a hold covers every recipient of the send, wherever it comes before SEND. A different time is refused
   with 503, since replacing the first could let a page out early.
 - **Does a refused SEND make the connection forget?** SPEC.md says "after a send", where elsewhere it
   says "an accepted send". We forget after every SEND. Otherwise a room whose only pager was refused
   would leave its message and hold time to the next room's page.
-- **Should a refused HOLD make SEND fail?** Today it doesn't. So a client that doesn't read the 550
-  to `HOLD 270106230000 -6` gets its page sent at once. Refusing that SEND would be safer for holds,
-  but a client that means to send without the hold would have to start again.
 - **How far ahead may a hold be?** Any time up to 2099 is accepted, and a held page can't be listed or
   canceled. So a mistyped year keeps a page queued for decades, and 100,000 such pages stop all holds.
 - **Should one stuck outbox be able to fill the queue?** All attendants share it, and the log doesn't
@@ -23,10 +20,11 @@
 2. A pager that isn't on the roster is refused.
 3. A held page never goes out before its time.
 4. A held page never holds up a page that's due.
-5. After a send or a reset, the next room's page inherits no recipient, message or hold time.
+5. After a send or a reset, the next room's page inherits no recipient, message, hold time or bar.
 6. A queued page stays queued until it's in the outbox, through resets, hang-ups and crashes, and it
    gets there once.
 7. An attendant has exactly one delivery job while a page is in their line, and otherwise none.
+8. If my last HOLD was refused, my SEND pages nobody.
 
 ## Other rules
 - Only the first four letters of a command count, in either case. SEND, RESE and QUIT get 500 if
@@ -36,8 +34,12 @@
 - A pager that's named twice in a send is accepted twice, and gets one page. An attendant with two
   pagers gets a line for each.
 - White space around a message is dropped, and a blank message is invalid.
-- A refused command other than SEND changes nothing. So a client that ignores a refused HOLD and
-  sends anyway gets no hold from it.
+- A refused command other than HOLD or SEND changes nothing.
+- A refused HOLD, whether 550 or 503, bars that connection's send. PAGE and MESS work as usual, but
+  SEND gets a 503 that mentions the hold, even if the send also lacks a pager or a message.
+- SEND and RESE lift the bar. So does an accepted HOLD, if the connection had no hold time.
+- A HOLD that names the moment already entered, in any form, gets 250 and changes nothing, so it
+  doesn't lift a bar.
 - A hold's year is 20YY, its seconds may be left out, and a time in the past means now. A local time
   that a clock change repeats or skips has its later meaning.
 - Just after the clock is set back by under a minute, a hold may end up to that much late. A page

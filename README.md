@@ -28,20 +28,25 @@ Then, in another bash:
 |-|-|-|
 | `PAGE id` | Adds a recipient | 250, 550 if it isn't on the roster, 552 after 1,000 recipients |
 | `MESS text` | Gives the message, of up to 1,024 bytes of UTF-8 | 250, 503 if there is one, 550 if it's invalid |
-| `HOLD YYMMDDHHMMSS [+/-HHMM]` | Holds all of this send's pages until then. Without an offset from GMT, the time is in the server's zone (`TZ`) | 250, 503 if there is one, 550 if it's invalid |
-| `SEND` | Queues the pages and starts again | 250 once they're on disk, 503 without a recipient or a message, 554 if they can't be queued |
+| `HOLD YYMMDDHHMMSS [+/-HHMM]` | Holds all of this send's pages until then. Without an offset from GMT, the time is in the server's zone (`TZ`) | 250, 503 if there is a different one, 550 if it's invalid |
+| `SEND` | Queues the pages and starts again | 250 once they're on disk, 503 without a recipient or a message or after a refused HOLD, 554 if they can't be queued |
 | `RESE` | Starts again | 250 |
 | `HELP` | Lists the commands | 214 lines, then 250 |
 | `QUIT` | Closes the connection | 221 |
 
-Anything else gets 500. A connection that's silent for five minutes gets 421 and is closed. NOTES.md
-has the finer points.
+Anything else gets 500. A refused HOLD bars the send, so that its pages can't go out too soon. If
+there was no hold time yet, a corrected HOLD lifts the bar. A connection that's silent for five
+minutes gets 421 and is closed. NOTES.md has the finer points.
 
 ## What's proved
 **From a command to the queue**
 - A pager is accepted exactly when it's on the roster as loaded and the send has room for it.
-- An accepted PAGE, MESS or HOLD enters just what it gave, and a refused command other than SEND
-  changes nothing. After any SEND or RESE, the connection has no recipients, message or hold time.
+- An accepted PAGE, MESS or HOLD enters just what it gave, and a refused command other than HOLD or
+  SEND changes nothing. After any SEND or RESE, the connection has no recipients, message, hold time
+  or bar.
+- A HOLD is accepted exactly when its time is valid and no different one has been entered. A refused
+  HOLD bars the send, and a barred SEND is refused and queues nothing. Only SEND, RESE or a send's
+  first accepted HOLD lifts the bar, and no other command sets it.
 - A 250 to SEND means that one page has been saved for each accepted pager and for no other, with the
   message and hold time that were entered, and that the other pages were left alone. No other command
   queues anything.

@@ -9,6 +9,7 @@ pub type Draft {
   pub readonly recipients: List<Recipient> = [],
   pub readonly message: Message? = none,
   pub readonly hold_until: Moment? = none,
+  pub readonly is_barred: Bool = false,  // A HOLD was refused, so a page could go out too soon.
 }
   claim has_no_repeats(@recipients)
 
@@ -27,7 +28,7 @@ spec fn has_no_repeats(recipients: [Recipient]) -> Bool {
 }
 
 pub spec fn Draft.is_empty(self) -> Bool {
-  @recipients.is_empty() and @message is none and @hold_until is none
+  @recipients.is_empty() and @message is none and @hold_until is none and not @is_barred
 }
 
 spec fn Draft.names(self, pager: PagerId) -> Bool {
@@ -48,9 +49,23 @@ pub spec fn Draft.has_added(self, before: Draft, roster: Roster, pager: PagerId)
     and roster.attendants.get(pager) == added.attendant
     and @message == before.message
     and @hold_until == before.hold_until
+    and @is_barred == before.is_barred
 }
 
-pub spec fn Draft.is_complete(self) -> Bool { @recipients.size > 0 and @message is not none }
+// A HOLD is accepted if its time is valid, and isn't different from one that has been entered.
+pub spec fn Draft.can_hold(self, until: Moment?) -> Bool {
+  until is not none and (@hold_until is none or @hold_until == until)
+}
+
+// A refused HOLD bars the send, and the first to be accepted lifts the bar. A repeat does nothing.
+pub spec fn Draft.after_hold(self, until: Moment?) -> Draft {
+  if not @can_hold(until) { return Draft { ..self, is_barred: true } }
+  if @hold_until is none { Draft { ..self, hold_until: until, is_barred: false } } else { self }
+}
+
+pub spec fn Draft.can_send(self) -> Bool {
+  @recipients.size > 0 and @message is not none and not @is_barred
+}
 
 pub spec fn Order.is_from(self, draft: Draft) -> Bool {
   @recipients == draft.recipients and draft.message == @message and @hold_until == draft.hold_until
@@ -81,13 +96,24 @@ pub fn Draft.set_message(edit self, message: Message) fails Refusal {
   @message = message
 }
 
-// The hold covers every recipient, so replacing it could let a page out early.
-pub fn Draft.set_hold(edit self, until: Moment) fails Refusal {
-  claim succeeds == (old @hold_until is none)
-  claim self == if succeeds { Draft { ..old self, hold_until: until } } else { old self }
+// `until` is none if the time was invalid. The hold covers every recipient, so replacing it could
+// let a page out early.
+pub fn Draft.set_hold(edit self, until: Moment?) fails Refusal {
+  claim succeeds == (old self).can_hold(until)
+  claim self == (old self).after_hold(until)
 
-  if @hold_until is not none { fail Refusal.hold_repeated }
-  @hold_until = until
+  if until is none {
+    @is_barred = true
+    fail Refusal.invalid_time
+  }
+
+  if @hold_until is none {
+    @hold_until = until
+    @is_barred = false
+  } else if @hold_until != until {
+    @is_barred = true
+    fail Refusal.hold_repeated
+  }
 }
 
 pub fn Draft.reset(edit self) {
@@ -100,10 +126,12 @@ pub fn Draft.reset(edit self) {
 // was refused leaves nothing to the next room's.
 pub fn Draft.take_order(edit self) -> Order fails Refusal {
   claim @is_empty()
-  claim succeeds == (old self).is_complete()
+  claim succeeds == (old self).can_send()
+  claim if old @is_barred { fails :barred }
   claim if succeeds { result.is_from(old self) }
 
-  Draft { recipients, message, hold_until } = replace(edit self, Draft {})
+  Draft { recipients, message, hold_until, is_barred } = replace(edit self, Draft {})
+  if is_barred { fail Refusal.barred }
   if recipients.is_empty() { fail Refusal.incomplete }
   Order { recipients, message: message else fail Refusal.incomplete, hold_until }
 }

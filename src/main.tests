@@ -76,7 +76,7 @@ test "a send needs a pager and a message, and forgets both even if it's refused"
   })
 }
 
-test "a refused command leaves the connection and its entries as they were" {
+test "a refused command other than HOLD or SEND leaves the entries as they were" {
   with_server(() => {
     expect codes("desk", ["MESS Room 12", "MESS Room 14", "2WAY", "PAGE"]) == "250 503 500 550"
     expect codes("desk", ["PAGE 101", "SEND"]) == "250 250"
@@ -333,13 +333,13 @@ test "the next room's page inherits nothing from a send, a refused send or a res
   })
 }
 
-test "a second hold time or an invalid one is refused, and the first stands" {
+test "a second hold time or an invalid one is refused, and so is the send" {
   with_server(() => {
     expect codes("desk", [hold_for(1m), hold_for(-1h), "HOLD noon"]) == "250 503 550"
-    expect codes("desk", ["PAGE 101", "MESS Room 12", "SEND"]) == "250 250 250"
+    expect codes("desk", ["PAGE 101", "MESS Room 12", "SEND"]) == "250 250 503"
     expect outbox("maria") == []
     wait(1m)
-    expect outbox("maria") == ["101 Room 12"]
+    expect outbox("maria") == []
   })
 }
 

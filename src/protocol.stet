@@ -4,7 +4,8 @@ import zone { Zone }
 import ./hold_time
 import ./page { Message, PagerId }
 
-pub type Command = pager(PagerId) | message(Message) | hold(Moment) | reset | send | help | quit
+// A HOLD whose time is invalid is still a command, with no time, since refusing it bars the send.
+pub type Command = pager(PagerId) | message(Message) | hold(Moment?) | reset | send | help | quit
 
 // Why a command was refused. The connection stays open after each of these.
 pub table Refusal   | code: Int | reason: Str {
@@ -12,6 +13,7 @@ pub table Refusal   | code: Int | reason: Str {
   unwanted_argument | 500       | "That command takes no argument"
   message_repeated  | 503       | "Message already entered"
   hold_repeated     | 503       | "Hold time already entered"
+  barred            | 503       | "A hold was refused and nothing was queued, start again"
   incomplete        | 503       | "Pager ID or message missing, start again"
   invalid_pager     | 550       | "Invalid pager ID"
   unknown_pager     | 550       | "That pager is not on the roster"
@@ -46,7 +48,7 @@ pub fn parse(line: [u8], local: Zone) -> Command fails Refusal {
   match words[..word_end].first_items(4).upper_ascii().utf8_lossy() {
     "PAGE" => :pager(parse_pager(argument) else fail Refusal.invalid_pager)
     "MESS" => :message(parse_message(argument) else fail Refusal.invalid_message)
-    "HOLD" => :hold(hold_time.parse(argument, local) else fail Refusal.invalid_time)
+    "HOLD" => :hold(hold_time.parse(argument, local))
     "RESE" => without_argument(:reset, argument)
     "SEND" => without_argument(:send, argument)
     "HELP" => :help

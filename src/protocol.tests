@@ -21,6 +21,10 @@ test "a line of prose isn't a command" {
   ) fails :unwanted_argument
 }
 
+test "a line that starts as a hold is one, however badly its time is written" (rest: List<u8>) {
+  expect read_line(concat([each("HOLD", " hold", "HOLD "), rest])) is :hold(_)
+}
+
 test "a pager ID is one word, with no PIN" {
   expect read_line(each("PAGE", "PAGE 101 1234", "PAGE {"1".repeat(65)}")) fails :invalid_pager
 }

@@ -72,11 +72,9 @@ spec fn is_obeyed(
       and after.recipients == before.recipients
       and after.message == message
       and after.hold_until == before.hold_until
-    :hold(until) if before.hold_until is none => is_accepted
-      and after.recipients == before.recipients
-      and after.message == before.message
-      and after.hold_until == until
-    :pager(_) | :message(_) | :hold(_) => not is_accepted and after == before
+      and after.is_barred == before.is_barred
+    :pager(_) | :message(_) => not is_accepted and after == before
+    :hold(until) => is_accepted == before.can_hold(until) and after == before.after_hold(until)
     :reset => is_accepted and after.is_empty()
     :send => after.is_empty()
     :help | :quit => after == before
@@ -93,17 +91,16 @@ fn respond(edit draft: Draft, hotel: Hotel, line: [u8]) -> Reply fails Refusal {
 
   claim if protocol.parse failed { fails and draft == old draft }
 
-  // SEND sends what was entered, once, if that's complete. No other command sends anything.
+  // SEND sends what was entered, once, if it's complete and isn't barred. Nothing else sends.
   claim before send(order) { protocol.parse returned :send and order.is_from(old draft) }
   claim send.calls.size <= 1
   claim after protocol.parse(_, _) returned :send {
-    if (old draft).is_complete() { send called } else { send never called }
+    if (old draft).can_send() { send called } else { send never called }
   }
 
   // A refused HOLD never leaves a draft that SEND would send.
-  claim if protocol.parse failed :invalid_time or (protocol.parse returned :hold(_) and fails) {
-    not draft.is_complete()
-  }
+  claim if protocol.parse returned :hold(_) and fails { draft.is_barred }
+  claim before send(_) { not (old draft).is_barred }
 
   // The reply to SEND is the one that `send` gave.
   claim every send(_) returned reply { succeeds and result == reply }
