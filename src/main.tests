@@ -151,6 +151,25 @@ test "an outbox that can't be written keeps its pages queued, and holds up nobod
   })
 }
 
+test "the log says whose outbox is stuck and why, and shows no other name and no message" {
+  with_server(() => {
+    since = checkpoint()
+    main_host().edit_disk(disk => { disk.folders["outbox/maria.jsonl"] = true })
+    expect codes("desk", ["PAGE 101", "PAGE 102", "MESS Room 420", "SEND"]) == "250 250 250 250"
+    expect outbox("jo") == ["102 Room 420"]
+    wait(4s)
+    expect since.log_lines().any(line => line.contains("maria") and line.contains("it's a folder"))
+
+    main_host().edit_disk(disk => { _ = disk.folders.swap_remove("outbox/maria.jsonl") })
+    wait(15s)
+    expect outbox("maria") == ["101 Room 420"]
+
+    // The library's own lines start with "jobs:".
+    expect not since.log_lines().any(line => line.replace("jobs:", "").contains("jo"))
+    expect not since.was_logged("Room 420")
+  })
+}
+
 fn move_outbox(attendant: Str, new_name: Str) {
   main_host().run_function(() => io.rename("outbox/{attendant}.jsonl", "outbox/{new_name}.jsonl"))
 }
