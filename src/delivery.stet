@@ -122,6 +122,9 @@ fn deliver_first(outboxes: Path, attendant: Str) -> Receipt {
     any outbox.add_page(_, _, _) returned receipt { result.key == receipt.key }
   }
 
+  // A try that fails is logged here, since the library's log skips some tries and names nobody.
+  claim if fails { Log.line called }
+
   (key, page) = database.state().first_in_line(attendant)
     else panic("an attendant only has a job while a page is in their line")
   outbox.add_page(outboxes, key, page) catch e { fail e.error() }

@@ -170,6 +170,48 @@ test "the log says whose outbox is stuck and why, and shows no other name and no
   })
 }
 
+table Blockage | reason: Str {
+  folder       | "it's a folder"
+  denied       | "access is denied"
+  no_outboxes  | "isn't a folder"
+  too_large    | "too large"
+}
+
+fn block_outbox(attendant: Str, blockage: Blockage) {
+  file = "outbox/{attendant}.jsonl"
+  main_host().edit_disk(disk => match blockage {
+    :folder => disk.folders[file] = true
+    :denied => disk.denied.push(file)
+    :no_outboxes => {
+      _ = disk.folders.swap_remove("outbox")
+      disk.files["outbox"] = []
+    }
+    :too_large => {
+      disk.max_file_size = 1 << 20
+      disk.files[file] = List.filled(1 << 20, u8('\n'))
+    }
+  })
+}
+
+// In the first minute there are tries at 0, 1, 3, 7, 15, 25, 35, 45 and 55 seconds.
+test "every failed try logs its attendant and its reason, whatever is wrong with whose outbox" {
+  set_time_limit(120s)
+  with_server(() => {
+    since = checkpoint()
+    blockage = each(Blockage.all)
+    for attendant in ["maria", "sam"] { block_outbox(attendant, blockage) }
+    expect codes("desk", ["PAGE 101", "PAGE 103", "MESS Room 12", "SEND"]) == "250 250 250 250"
+    wait(59s)
+
+    for attendant in ["maria", "sam"] {
+      lines = since.log_lines().filter(line => line.contains(attendant))
+      expect lines.size == 9 and lines.all(line => line.contains(blockage.reason))
+    }
+
+    expect not since.was_logged("Room 12")
+  })
+}
+
 fn move_outbox(attendant: Str, new_name: Str) {
   main_host().run_function(() => io.rename("outbox/{attendant}.jsonl", "outbox/{new_name}.jsonl"))
 }
