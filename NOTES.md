@@ -10,8 +10,8 @@
   would leave its message and hold time to the next room's page.
 - **How far ahead may a hold be?** Any time up to 2099 is accepted, and a held page can't be listed or
   canceled. So a mistyped year keeps a page queued for decades, and 100,000 such pages stop all holds.
-- **Should one stuck outbox be able to fill the queue?** All attendants share it, and the log doesn't
-  say whose outbox is failing. A limit for each attendant would refuse sends that are accepted today.
+- **Should one stuck outbox be able to fill the queue?** All attendants share it. A limit for each
+  attendant would refuse sends that are accepted today.
 - **Will anything else move or add to an outbox?** If so, a page can be repeated, as below. Its reader
   can drop a repeat by `send` and `pager`. A file for each page would avoid the second case.
 
@@ -25,6 +25,7 @@
    gets there once.
 7. An attendant has exactly one delivery job while a page is in their line, and otherwise none.
 8. If my last HOLD was refused, my SEND pages nobody.
+9. The log never shows a page's message.
 
 ## Other rules
 - Only the first four letters of a command count, in either case. SEND, RESE and QUIT get 500 if
@@ -53,6 +54,7 @@
   A held send is also refused once memory is within 8 MB of 70% full.
 - An outbox that can't be written is tried again about every ten seconds, for as long as it takes.
   That includes one that a reader has locked, and a link that leads out of the folder.
+- Each failed try logs a line with the attendant's name and the reason.
 - The outboxes and folders that the server creates are private to its user. One that's already there
   keeps its mode.
 - Outboxes are never trimmed. One may be moved away, and so may their folder, and the next page

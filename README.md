@@ -21,6 +21,8 @@ Then, in another bash:
   `-`. Blank lines and lines that start with `#` are skipped. It's read at startup.
 - **An outbox** is NAME.jsonl, with a line of JSON for each page. Its fields are `send` (an id that
   the pages of one send share), `pager`, `message`, `sent_at`, and `held_until` if there was a hold.
+- **The log** is on standard error. Each failed try at an outbox adds a line such as
+  `can't deliver a page to maria: "outbox/maria.jsonl": it's a folder`.
 - **There's no sign-in,** so listen only where the front desk alone can connect.
 - **The queue is kept in memory too.** Allow 512 MB for a full one. With less, it takes fewer pages.
 
@@ -70,8 +72,10 @@ reply, though it's proved never to turn another reply into a 250.
   been added to the file and synced.
 - A retry cuts nothing off the end that it read but that same line, or a torn copy of it, and doesn't
   add the line after a whole copy.
+- A try whose write fails adds a line to the log.
 
-Reading the file's end, the file's name and the line's JSON are only tested.
+Reading the file's end, the file's name and the line's JSON are only tested. So is what the log says:
+the attendant and the reason, and never a message.
 
 All of these rely on the library's store, jobs and files. The limits in package.stet keep other
 modules from changing the queue except through the proved functions, and let only src/outbox.stet and

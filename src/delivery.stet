@@ -127,7 +127,10 @@ fn deliver_first(outboxes: Path, attendant: Str) -> Receipt {
 
   (key, page) = database.state().first_in_line(attendant)
     else panic("an attendant only has a job while a page is in their line")
-  outbox.add_page(outboxes, key, page) catch e { fail e.error() }
+  outbox.add_page(outboxes, key, page) catch e {
+    Log.line("can't deliver a page to {attendant}: {e}")
+    fail e.error()
+  }
 }
 
 fn finish(edit state: State, edit tx: Tx, attendant: Text, receipt: Receipt) {

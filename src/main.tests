@@ -151,6 +151,8 @@ test "an outbox that can't be written keeps its pages queued, and holds up nobod
   })
 }
 
+const not_letters = ascii_set_where(c => not c.is_letter())
+
 test "the log says whose outbox is stuck and why, and shows no other name and no message" {
   with_server(() => {
     since = checkpoint()
@@ -163,9 +165,7 @@ test "the log says whose outbox is stuck and why, and shows no other name and no
     main_host().edit_disk(disk => { _ = disk.folders.swap_remove("outbox/maria.jsonl") })
     wait(15s)
     expect outbox("maria") == ["101 Room 420"]
-
-    // The library's own lines start with "jobs:".
-    expect not since.log_lines().any(line => line.replace("jobs:", "").contains("jo"))
+    expect not since.log_lines().any(line => line.split_in(not_letters).has("jo"))
     expect not since.was_logged("Room 420")
   })
 }
