@@ -212,6 +212,24 @@ test "every failed try logs its attendant and its reason, whatever is wrong with
   })
 }
 
+test "a try that runs out of time logs its attendant too, though its write went through" {
+  with_server(() => {
+    expect codes("desk", ["PAGE 101", "MESS Room 10", "SEND"]) == "250 250 250"
+    main_host().edit_disk(disk => { disk.denied = ["outbox/maria.jsonl"] })
+    expect codes("desk", ["PAGE 101", "MESS Room 12", "SEND"]) == "250 250 250"
+    wait(1s)
+    main_host().edit_disk(disk => { disk.denied = [] })
+    since = checkpoint()
+    set_disk_fault(:slow(70s))
+    expect becomes_true(5m, () => since.was_logged("ran out of time"))
+    expect since.log_lines().any(line => line.contains("maria") and line.contains("timed_out"))
+
+    set_disk_fault(:ok)
+    wait(3m)
+    expect outbox("maria") == ["101 Room 10", "101 Room 12"] and queued_count() == 0
+  })
+}
+
 fn move_outbox(attendant: Str, new_name: Str) {
   main_host().run_function(() => io.rename("outbox/{attendant}.jsonl", "outbox/{new_name}.jsonl"))
 }
