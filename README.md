@@ -75,7 +75,9 @@ reply, though it's proved never to turn another reply into a 250.
 - A try whose write fails adds a line to the log.
 
 Reading the file's end, the file's name and the line's JSON are only tested. So is what the log says:
-the attendant and the reason, and never a message.
+the attendant and the reason, and never a message. A try that runs out of time is logged too, which
+is only tested. One that's stopped by a panic or for lack of memory gets only the job library's line,
+with no name.
 
 All of these rely on the library's store, jobs and files. The limits in package.stet keep other
 modules from changing the queue except through the proved functions, and let only src/outbox.stet and

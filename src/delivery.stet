@@ -119,7 +119,7 @@ fn deliver_first(outboxes: Path, attendant: Str) -> Receipt {
 
   claim outbox.add_page.calls.size <= 1
   claim if succeeds {
-    any outbox.add_page(_, _, _) returned receipt { result.key == receipt.key }
+    any outbox.add_page(_, _, _) returned added { result.key == added.key }
   }
 
   // A try that fails is logged here, since the library's log skips some tries and names nobody.
@@ -127,10 +127,17 @@ fn deliver_first(outboxes: Path, attendant: Str) -> Receipt {
 
   (key, page) = database.state().first_in_line(attendant)
     else panic("an attendant only has a job while a page is in their line")
-  outbox.add_page(outboxes, key, page) catch e {
+  receipt = outbox.add_page(outboxes, key, page) catch e {
     Log.line("can't deliver a page to {attendant}: {e}")
     fail e.error()
   }
+
+  // The library also fails a try that ran out of time or was canceled, whatever it returns.
+  if tasks.cancel_reason() is some(reason) {
+    Log.line("can't finish delivering a page to {attendant}: {reason}")
+  }
+
+  receipt
 }
 
 fn finish(edit state: State, edit tx: Tx, attendant: Text, receipt: Receipt) {
