@@ -11,3 +11,20 @@ test "a release takes up to 100 of the earliest holds, and puts off a page that 
   expect in_line == List.filled_by(min(position + 1, 100), i => i.zero_pad(3))
   expect state.pages.get(key)?.release_delay == if position < 100 { 0s } else { 1s }
 }
+
+// Returns the sends whose next try is at this time, as `jobs.when_due` would find them.
+fn tried_at(state: State, time: Moment) -> List<Text> {
+  state.pages.all_by(it => it.held.index).from(time).through(time).keys().map(found => found.0)
+}
+
+test "each try that doesn't reach a page puts it off by another second, and moves no other" {
+  sends = List.filled_by(250, i => i.zero_pad(3))
+  var state = held_until_noon(250), tx = saved_state.fake_tx("", noon)
+  expect tried_at(state, noon) == sends
+  for _ in 0..2 { release(edit state, edit tx, ("249", "0")) }
+
+  in_line = state.pages.all_by(it => it.line).under("maria").keys().map(found => found.0)
+  expect in_line == sends[..200]
+  expect tried_at(state, noon) == sends[200..249]
+  expect tried_at(state, noon + 2s) == ["249"]
+}
