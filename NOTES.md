@@ -48,6 +48,8 @@
 - An attendant's pages arrive in the order that they were sent or released from a hold. Those of
   one send go by their pagers' IDs. An attendant's holds are released in the order of their times
   and then of their sends. A page that's due when it's sent doesn't wait for releases that are late.
+- A held page's first try is at its hold time. A release either puts the page that was noticed in
+  line or puts its next try off by one second, and moves no other page's next try.
 - A page goes to the attendant who had the pager when it was sent, even if the roster changes.
 - If SEND gets 421 or no reply, its pages may have been queued, and sending again may repeat them.
 - The queue takes 200,000 pages, and a held send is refused if it would take it past 100,000.

@@ -62,6 +62,9 @@ reply, though it's proved never to turn another reply into a 250.
 **In the queue**
 - A held page never joins its attendant's line for delivery before its time, by the server's clock,
   and is never altered or dropped while it waits. A page that's already due joins the line at once.
+- A new held page's first try is set for its hold time. A release either puts the page that was
+  noticed in line or puts its next try off by one second. It may put other held pages in line, and
+  changes nothing else about any page. That the index of tries follows these times is only tested.
 - The search for an attendant's next page never picks a held one. If any is in line, it finds the one
   with the earliest turn.
 - No change to the store can remove a page that isn't first in its line. Sending and releasing remove

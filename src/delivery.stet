@@ -8,7 +8,7 @@ import server/jobs { Queue }
 import server/saved_state { Database, Tx }
 import ./draft { Order }
 import ./outbox { Receipt }
-import ./state { database, Deliveries, PageKey, State }
+import ./state { database, Deliveries, Page, PageKey, State }
 
 const retries = jobs.Options { waits: jobs.doubling(1s, 10s), give_up: :not_ever }
 const max_releases_per_change = 100  // A send has to wait for the change that's running.
@@ -40,19 +40,30 @@ pub fn accept(edit state: State, edit tx: Tx, order: Order) {
   for recipient in order.recipients { ensure_job(state, edit tx, recipient.attendant) }
 }
 
+// The page was held and is now in line, and nothing else about it has changed.
+spec fn has_joined(before: State, after: State, key: PageKey) -> Bool {
+  before.pages.row(key) is some(was)
+    and after.pages.row(key) is some(page)
+    and was.turn is none
+    and page.turn is not none
+    and page == Page { ..was, turn: page.turn }
+}
+
 // `jobs.when_due` calls this for each page whose hold has ended, but not in order once it falls
 // behind. So this first releases the attendant's earlier holds. If there are too many for one
 // change, or the clock has just been set back, the page gets another try.
 fn release(edit state: State, edit tx: Tx, key: PageKey) {
-  // No page is removed, and those that were in line stay as they were.
+  // The page that was noticed joins its line, or else its next try is one second later than it was.
+  claim if (old state).pages.row(key) is some(was) and was.turn is none {
+    has_joined(old state, state, key)
+      or state.pages.row(key) == Page { ..was, release_delay: was.release_delay + 1s }
+  }
+
+  // No page is added or removed, and all that can happen to any other is that it joins its line.
   claim every other: PageKey {
-    if (old state).pages.row(other) is some(page) {
-      if page.turn is none {
-        state.pages.row(other) is not none
-      } else {
-        state.pages.row(other) == page
-      }
-    }
+    state.pages.row(other) == (old state).pages.row(other)
+      or has_joined(old state, state, other)
+      or (other == key and (old state).pages.row(key) is some(was) and was.turn is none)
   }
 
   // The attendant's first hold joins their line if its time has come.

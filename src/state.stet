@@ -143,7 +143,7 @@ spec fn must_wait(order: Order, now: Moment) -> Bool {
 }
 
 // Each recipient has a page, which says what was ordered. It's in line at once, with the send's id
-// as its turn, unless its hold time is still to come.
+// as its turn, unless its hold time is still to come, which is then its first try.
 pub spec fn State.has_pages_of(self, order: Order, send_id: Str, now: Moment) -> Bool {
   every recipient in order.recipients {
     @pages.row((send_id, recipient.pager)) is some(page)
@@ -151,6 +151,7 @@ pub spec fn State.has_pages_of(self, order: Order, send_id: Str, now: Moment) ->
       and page.message == order.message
       and page.sent_at == now
       and page.hold_until == order.hold_until
+      and page.release_delay == 0s
       and if must_wait(order, now) { page.turn is none } else { page.turn == send_id }
   }
 }
