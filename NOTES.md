@@ -1,19 +1,7 @@
 # Notes
 
 ## Open questions
-- **Does a hold cover the whole send, or one pager?** RFC 1861 applies HOLD only to the next PAGE.
-  SPEC.md gives the connection one hold time, which lasts until a send or a reset. We follow SPEC.md:
-  a hold covers every recipient of the send, wherever it comes before SEND. A different time is refused
-  with 503, since replacing the first could let a page out early.
-- **Does a refused SEND make the connection forget?** SPEC.md says "after a send", where elsewhere it
-  says "an accepted send". We forget after every SEND. Otherwise a room whose only pager was refused
-  would leave its message and hold time to the next room's page.
-- **How far ahead may a hold be?** Any time up to 2099 is accepted, and a held page can't be listed or
-  canceled. So a mistyped year keeps a page queued for decades, and 100,000 such pages stop all holds.
-- **Should one stuck outbox be able to fill the queue?** All attendants share it. A limit for each
-  attendant would refuse sends that are accepted today.
-- **Will anything else move or add to an outbox?** If so, a page can be repeated, as below. Its reader
-  can drop a repeat by `send` and `pager`. A file for each page would avoid the second case.
+None.
 
 ## Rules that must always hold
 1. When my send is accepted, each pager that was accepted gets exactly one page, and no other does.
@@ -22,7 +10,7 @@
 4. A held page never holds up a page that's due.
 5. After a send or a reset, the next room's page inherits no recipient, message, hold time or bar.
 6. A queued page stays queued until it's in the outbox, through resets, hang-ups and crashes, and it
-   gets there once.
+   gets there once, unless the outbox is moved at just the wrong moment (see below).
 7. An attendant has exactly one delivery job while a page is in their line, and otherwise none.
 8. If my last HOLD was refused, my SEND pages nobody.
 9. The log never shows a page's message.
@@ -35,6 +23,9 @@
 - A pager that's named twice in a send is accepted twice, and gets one page. An attendant with two
   pagers gets a line for each.
 - White space around a message is dropped, and a blank message is invalid.
+- A hold covers every recipient of the send, wherever it comes before SEND, though RFC 1861 applies
+  it only to the next PAGE. A HOLD for a different moment gets 503.
+- Every SEND makes the connection forget its entries, even one that's refused with 503 or 554.
 - A refused command other than HOLD or SEND changes nothing.
 - A refused HOLD, whether 550 or 503, bars that connection's send. PAGE and MESS work as usual, but
   SEND gets a 503 that mentions the hold, even if the send also lacks a pager or a message.
@@ -43,6 +34,7 @@
   doesn't lift a bar.
 - A hold's year is 20YY, its seconds may be left out, and a time in the past means now. A local time
   that a clock change repeats or skips has its later meaning.
+- A hold may be any time up to 2099, and a held page can't be listed or canceled.
 - Just after the clock is set back by under a minute, a hold may end up to that much late. A page
   that has joined its line stays there, however far the clock is then set back.
 - An attendant's pages arrive in the order that they were sent or released from a hold. Those of
@@ -54,18 +46,19 @@
 - If SEND gets 421 or no reply, its pages may have been queued, and sending again may repeat them.
 - The queue takes 200,000 pages, and a held send is refused if it would take it past 100,000.
   A held send is also refused once memory is within 8 MB of 70% full.
+- All attendants share the queue, with no limit for each, so one stuck outbox can fill it.
 - An outbox that can't be written is tried again about every ten seconds, for as long as it takes.
   That includes one that a reader has locked, and a link that leads out of the folder.
 - Each failed try logs a line with the attendant's name and the reason.
 - The outboxes and folders that the server creates are private to its user. One that's already there
   keeps its mode.
-- Outboxes are never trimmed. One may be moved away, and so may their folder, and the next page
-  starts a new one.
+- Nothing but the server writes to an outbox, and it never trims one. One may be moved away, and so
+  may their folder, and the next page starts a new one.
 - A write is retried if it fails, or if a crash or a shutdown on a slow disk interrupts it. The retry
   cuts the page's line off the end of the outbox, and writes it again. So a program that follows an
   outbox may see it shrink for a moment.
 - A page can be written twice, with the same `send` and `pager`, if its outbox is moved during the
-  write or before the retry, or if something else adds a line to the file before the retry.
+  write or before the retry. That's accepted, and a reader drops the repeat.
 - A line of over 4,096 bytes, or one that takes over 30 seconds to arrive, gets 421 and closes the
   connection. A client that speaks HTTP or TLS is cut off after the greeting.
 - A bad roster stops the server from starting, with exit code 2 and the line's number.

@@ -21,6 +21,8 @@ Then, in another bash:
   `-`. Blank lines and lines that start with `#` are skipped. It's read at startup.
 - **An outbox** is NAME.jsonl, with a line of JSON for each page. Its fields are `send` (an id that
   the pages of one send share), `pager`, `message`, `sent_at`, and `held_until` if there was a hold.
+  Nothing else may write to an outbox, but it may be moved. A retry can shrink the file for a moment,
+  and in rare cases a page is repeated after a move, so a reader drops repeats by `send` and `pager`.
 - **The log** is on standard error. Each failed try at an outbox adds a line such as
   `can't deliver a page to maria: "outbox/maria.jsonl": it's a folder`.
 - **There's no sign-in,** so listen only where the front desk alone can connect.
