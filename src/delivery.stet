@@ -40,11 +40,13 @@ pub fn accept(edit state: State, edit tx: Tx, order: Order) {
   for recipient in order.recipients { ensure_job(state, edit tx, recipient.attendant) }
 }
 
-// The page was held and is now in line, and nothing else about it has changed.
-spec fn has_joined(before: State, after: State, key: PageKey) -> Bool {
+// The page was held until `now` at the latest and is in line, and nothing else about it changed.
+spec fn has_joined(before: State, after: State, key: PageKey, now: Moment) -> Bool {
   before.pages.row(key) is some(was)
     and after.pages.row(key) is some(page)
     and was.turn is none
+    and was.hold_until is some(until)
+    and until <= now
     and page.turn is not none
     and page == Page { ..was, turn: page.turn }
 }
@@ -55,14 +57,14 @@ spec fn has_joined(before: State, after: State, key: PageKey) -> Bool {
 fn release(edit state: State, edit tx: Tx, key: PageKey) {
   // The page that was noticed joins its line, or else its next try is one second later than it was.
   claim if (old state).pages.row(key) is some(was) and was.turn is none {
-    has_joined(old state, state, key)
+    has_joined(old state, state, key, old tx.now)
       or state.pages.row(key) == Page { ..was, release_delay: was.release_delay + 1s }
   }
 
   // No page is added or removed, and all that can happen to any other is that it joins its line.
   claim every other: PageKey {
     state.pages.row(other) == (old state).pages.row(other)
-      or has_joined(old state, state, other)
+      or has_joined(old state, state, other, old tx.now)
       or (other == key and (old state).pages.row(key) is some(was) and was.turn is none)
   }
 
@@ -81,6 +83,11 @@ fn release(edit state: State, edit tx: Tx, key: PageKey) {
   attendant = state.pages.get(key)?.attendant else panic("a page that's due is in the queue")
   now = time_now(tx)
   for done in 0..max_releases_per_change {
+    invariant every other: PageKey {
+      state.pages.row(other) == (old state).pages.row(other)
+        or has_joined(old state, state, other, old tx.now)
+    }
+
     invariant if done == 0 { identical(state, old state) }
     invariant if done > 0
         and (old state).first_held(attendant) is some((oldest, page))
