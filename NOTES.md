@@ -4,16 +4,23 @@
 None.
 
 ## Rules that must always hold
-1. When my send is accepted, each pager that was accepted gets exactly one page, and no other does.
+1. When my send is accepted, each pager that was accepted gets exactly one page, and no other does,
+   unless the send is canceled.
 2. A pager that isn't on the roster is refused.
-3. A held page never goes out before its time.
+3. A held page never goes out before its time, which is the latest that HOLD or MOVE gave it.
 4. A held page never holds up a page that's due.
 5. After a send or a reset, the next room's page inherits no recipient, message, hold time or bar.
 6. A queued page stays queued until it's in the outbox, through resets, hang-ups and crashes, and it
-   gets there once, unless the outbox is moved at just the wrong moment (see below).
+   gets there once, unless the outbox is moved at just the wrong moment (see below). Only an
+   accepted CANC withdraws it.
 7. An attendant has exactly one delivery job while a page is in their line, and otherwise none.
 8. If my last HOLD was refused, my SEND pages nobody.
 9. The log never shows a page's message.
+10. If my CANC gets 250, nobody ever gets a page of that send. If it gets 550 or 554, it has
+    withdrawn nothing.
+11. If my MOVE gets 250, each recipient gets that page once, and not before the new time, unless
+    it's later moved or canceled.
+12. CANC and MOVE change all of one send's pages or none, and no other page. LIST changes nothing.
 
 ## Other rules
 - Only the first four letters of a command count, in either case. SEND, RESE and QUIT get 500 if
@@ -34,7 +41,7 @@ None.
   doesn't lift a bar.
 - A hold's year is 20YY, its seconds may be left out, and a time in the past means now. A local time
   that a clock change repeats or skips has its later meaning.
-- A hold may be any time up to 2099, and a held page can't be listed or canceled.
+- A hold may be any time up to 2099.
 - Just after the clock is set back by under a minute, a hold may end up to that much late. A page
   that has joined its line stays there, however far the clock is then set back.
 - An attendant's pages arrive in the order that they were sent or released from a hold. Those of
@@ -42,8 +49,25 @@ None.
   and then of their sends. A page that's due when it's sent doesn't wait for releases that are late.
 - A held page's first try is at its hold time. A release either puts the page that was noticed in
   line or puts its next try off by one second, and moves no other page's next try.
+- A send is waiting while its hold time is still to come, it isn't canceled, and none of its pages
+  has been released. So once one has, setting the clock back doesn't make it wait again. The version
+  before CANC kept no record of the pages that it delivered, so those don't count.
+- LIST, CANC and MOVE act only on waiting sends, from any connection, whatever the roster now says.
+  They work when the queue is full, and never touch a connection's recipients, message, hold or bar.
+- With 100,000 pages held, each of them answers within two seconds. Due pages keep going out
+  meanwhile, even if a desk never reads its list.
+- LIST's text has to be in the message in the same case, once the white space around it is dropped.
+  A blank text matches every send. A list shows the queue as it was when the command was read.
+- CANC and MOVE get 550 for an argument that's missing, invalid or extra, and an id has to match
+  exactly. A bad time is reported ahead of a send that isn't waiting.
+- A canceled send's places in the queue are free at once.
+- MOVE reads its time as HOLD does, and changes nothing else that an outbox shows. The send then goes
+  by its new time, and then by when it was first sent, and its first try is at the new time.
+- A MOVE to a time that has come releases the pages before it replies, except those whose attendant
+  has an earlier hold that's late, which follow that one.
 - A page goes to the attendant who had the pager when it was sent, even if the roster changes.
 - If SEND gets 421 or no reply, its pages may have been queued, and sending again may repeat them.
+  If CANC or MOVE does, the change may have been saved.
 - The queue takes 200,000 pages, and a held send is refused if it would take it past 100,000.
   A held send is also refused once memory is within 8 MB of 70% full.
 - All attendants share the queue, with no limit for each, so one stuck outbox can fill it.
