@@ -20,12 +20,12 @@ fn time_now(tx: Tx) -> Moment {
   min(tx.now, Clock.now().round_down(1ms))  // An outbox's times are in whole milliseconds.
 }
 
-// Call this in a change.
-pub fn accept(edit state: State, edit tx: Tx, order: Order) {
+// Call this in a change. It returns the send's id.
+pub fn accept(edit state: State, edit tx: Tx, order: Order) -> Text {
   // Each recipient gets one page and nobody else gets any, unless the queue is full.
   claim if succeeds {
     any Tx.new_id(_) returned send_id {
-      last time_now returned now and state.has_pages_of(order, send_id, now)
+      result == send_id and last time_now returned now and state.has_pages_of(order, send_id, now)
     }
   }
 
@@ -36,8 +36,10 @@ pub fn accept(edit state: State, edit tx: Tx, order: Order) {
   claim before State.queue(_, _, _, now) { last Clock.now() returned clock and now <= clock }
 
   now = time_now(tx)
-  state.queue(order, tx.new_id(), now)
+  id = tx.new_id()
+  state.queue(order, id, now)
   for recipient in order.recipients { ensure_job(state, edit tx, recipient.attendant) }
+  id
 }
 
 // The page was held until `now` at the latest and is in line, and nothing else about it changed.

@@ -49,13 +49,22 @@ fn outbox(attendant: Str) -> List<Text> {
 
 data Delivered is json.Json { pager: Text, message: Text }
 
+// Returns a field of the last line in an attendant's outbox.
+fn last_field(attendant: Str, name: Str) -> Text {
+  json.parse(outbox_lines(attendant).last() else panic("no page has arrived")).at(name).text()
+}
+
+// Returns the reply that the SEND of this attendant's latest page should have had.
+fn queued_reply(attendant: Str) -> Text { "250 Message queued {last_field(attendant, "send")}\r\n" }
+
 test "a client is greeted, sends a page and quits" {
   with_server(() => {
     expect exchange("desk", "") == "220 SNPP gateway ready\r\n"
     expect exchange("desk", "PAGE 101\r\n") == "250 Pager ID accepted\r\n"
     expect exchange("desk", "MESS Room 12\n") == "250 Message OK\r\n"
     expect outbox("maria") == []
-    expect exchange("desk", "SEND\r\n") == "250 Message queued\r\n"
+    reply = exchange("desk", "SEND\r\n")
+    expect reply == queued_reply("maria")
 
     goodbye = write_bytes("desk", "QUIT\r\n", 1s)
     expect goodbye.bytes() == "221 OK, goodbye\r\n"
@@ -630,7 +639,7 @@ test "a line may take 30 seconds to arrive, counting from its first byte" {
     wait(if is_in_time { 1.5s } else { 2.5s })
     reply = write_bytes("desk", "\r\n", 1s)
     expect reply.bytes()
-      == if is_in_time { "250 Message queued\r\n" } else { "421 Timeout, goodbye\r\n" }
+      == if is_in_time { queued_reply("maria") } else { "421 Timeout, goodbye\r\n" }
     expect reply.is_closed() == not is_in_time
     expect outbox("maria") == if is_in_time { ["101 Room 12"] } else { [] }
   })
@@ -695,7 +704,6 @@ test "a shutdown answers a send that has begun, and says goodbye to an idle clie
         send_sigterm()
       },
     )
-    expect reply.starts_with("250 Message queued\r\n")
     expect codes("idle", []) == "421"
     expect since.exit_codes() == [0]
 
@@ -703,5 +711,6 @@ test "a shutdown answers a send that has begun, and says goodbye to an idle clie
     start([])
     wait(15s)
     expect outbox("maria") == ["101 Room 12"]
+    expect reply.starts_with(queued_reply("maria"))
   })
 }

@@ -137,27 +137,30 @@ fn send(order: Order) -> Reply fails Refusal {
   claim before save(saved) { saved == order }
   claim save.calls.size == 1
   claim (succeeds and result.is_250()) == (save returned _)
+  claim every save(_) returned id { succeeds and result == :carry_on("250 Message queued {id}") }
 
   // A refusal says that nothing was queued, so it's never given for a change that may be saved.
   claim if fails {
     save failed Refusal or any save(_) failed error.Error(e) { e.had_no_effect() }
   }
 
-  save(order) catch error.Error(e) {
+  send_id = save(order) catch error.Error(e) {
     Log.line("can't queue a page: {e}")
     if e.had_no_effect() { fail Refusal.not_queued }
     return :hang_up("421 Gateway unavailable, the message may have been queued")
   }
 
-  :carry_on("250 Message queued")
+  :carry_on("250 Message queued {send_id}")
 }
 
-// Returns once the order's pages are on disk.
-fn save(order: Order) {
+// Returns the send's id once its pages are on disk.
+fn save(order: Order) -> Text {
   claim before delivery.accept(_, _, accepted) { accepted == order }
   claim Database.change.calls.size <= 1
   claim succeeds == (Database.change returned _)
-  claim if succeeds { delivery.accept returned _ }
+  claim if succeeds {
+    any delivery.accept(_, _, _) returned id { result == id }
+  }
 
   // Only a send with a hold is kept from the store, and only for lack of memory.
   claim if Database.change never called {
@@ -173,6 +176,7 @@ fn save(order: Order) {
     // The store may run this more than once, and saves only one of the runs.
     claim delivery.accept.calls.size == 1
     claim succeeds == (delivery.accept returned _)
+    claim every delivery.accept(_, _, _) returned id { succeeds and result == id }
 
     delivery.accept(edit state, edit tx, order)
   })
