@@ -42,6 +42,14 @@ pub fn accept(edit state: State, edit tx: Tx, order: Order) -> Text {
   id
 }
 
+// Call this in a change. A waiting send has no page in line, so it has no job to remove.
+pub fn cancel(edit state: State, tx: Tx, send_id: Str) {
+  claim last time_now returned now and succeeds == (old state).waits(send_id, now)
+  claim if succeeds { state.has_canceled(old state, send_id) } else { identical(state, old state) }
+
+  state.cancel(send_id, time_now(tx))
+}
+
 // The page was held until `now` at the latest and is in line, and nothing else about it changed.
 spec fn has_joined(before: State, after: State, key: PageKey, now: Moment) -> Bool {
   before.pages.row(key) is some(was)

@@ -344,10 +344,10 @@ test "whatever fails, a send reaches all of its recipients once or none, and all
 
 // ## Holds
 
-// Returns the command that holds a page for this long, less any fraction of a second.
-fn hold_for(delay: Duration) -> Text {
-  "HOLD {zone.format("%y%m%d%H%M%S", Clock.now() + delay)} +0000"
-}
+// Returns the time that's this far ahead, less any fraction of a second.
+fn time_in(delay: Duration) -> Text { "{zone.format("%y%m%d%H%M%S", Clock.now() + delay)} +0000" }
+
+fn hold_for(delay: Duration) -> Text { "HOLD {time_in(delay)}" }
 
 test "a hold covers every recipient until its time, wherever it comes before the send" {
   with_server(() => {
@@ -602,12 +602,101 @@ test "a held page goes to the attendant it was sent to, even if the roster has c
   })
 }
 
+// ## Waiting sends
+
+const far_future = "990101120000 +0000"
+
+// Makes a held send, and returns its id.
+fn send_held(pagers: [Str], message: Str, until: Str) -> Text {
+  entries = pagers.map(pager => "PAGE {pager}\r\n").join("")
+  replies = exchange("desk", "{entries}MESS {message}\r\nHOLD {until}\r\nSEND\r\n")
+  replies.lines().last()?.strip_prefix("250 Message queued ") else panic("the send was refused")
+}
+
+test "any connection can cancel a send once, and nobody gets it, though they get the others" {
+  with_server(() => {
+    _ = send_held(["101"], "Room 411", time_in(5s))
+    a = send_held(["102", "101"], "Room 412", time_in(5s))
+    _ = send_held(["102"], "Room 413", time_in(5s))
+    expect codes("second", ["cancel {a}", "CANC {a}"]) == "250 550"
+    expect queued_count() == 2
+    wait(1m)
+    expect outbox("maria") == ["101 Room 411"] and outbox("jo") == ["102 Room 413"]
+  })
+}
+
+test "an id has to match exactly" {
+  with_server(() => {
+    a = send_held(["101"], "Room 412", far_future)
+    wrong = each(a.upper_ascii(), "{a.first_bytes(31)}", "{a}0", "{a}\u{0}", "x".repeat(4_000))
+    expect exchange("desk", "CANC {wrong}\r\n") == "550 That send is not waiting\r\n"
+    expect queued_count() == 1
+  })
+}
+
+test "it's too late once a send's time has come, even for a page behind a stuck outbox" {
+  with_server(() => {
+    block_outbox("maria", :folder)
+    a = send_held(["101", "102"], "Room 419", time_in(5s))
+    expect becomes_true(10s, () => outbox("jo") == ["102 Room 419"])
+    expect codes("desk", ["CANC {a}"]) == "550"
+
+    main_host().edit_disk(disk => { _ = disk.folders.swap_remove("outbox/maria.jsonl") })
+    wait(15s)
+    expect outbox("maria") == ["101 Room 419"] and queued_count() == 0
+  })
+}
+
+test "a send is still waiting if the clock was set back just before it, or the roster has changed" {
+  with_server(() => {
+    a = send_held(["101"], "Room 12", time_in(1m))
+    send_sigterm()
+    write_file("roster.txt", "102 jo\n")
+    start([])
+    expect codes("later", ["CANC {a}"]) == "250"
+
+    close("desk")
+    move_clock(-50s)
+    b = send_held(["102"], "Room 14", time_in(7s))
+    expect codes("later", ["CANC {b}"]) == "250"
+    wait(3m)
+    expect outbox("maria") == [] and outbox("jo") == []
+  })
+}
+
+test "a change to a send that can't be saved is refused, and changes nothing" {
+  with_server(() => {
+    a = send_held(["101", "102"], "Room 12", time_in(1m))
+    set_disk_fault(:full)
+    expect codes("desk", ["CANC {a}", "CANC other"]) == "554 550"
+    set_disk_fault(:ok)
+    wait(1m)
+    expect outbox("maria") == ["101 Room 12"] and outbox("jo") == ["102 Room 12"]
+  })
+}
+
+test "whatever fails, CANC withdraws all of a send or none, as its reply says" {
+  with_server(() => {
+    a = send_held(["101", "102", "104"], "Room 12", time_in(3m))
+    reply = simulate(() => codes("desk", ["CANC {a}"]))
+
+    wait(1m)
+    power_loss()
+    start([])
+    wait(3m)
+    outboxes = (outbox("maria"), outbox("jo"))
+    was_kept = outboxes == (["101 Room 12", "104 Room 12"], ["102 Room 12"])
+    was_withdrawn = outboxes == ([], [])
+    expect (was_withdrawn and reply is not "550" | "554") or (was_kept and reply != "250")
+  })
+}
+
 // ## Connections
 
 test "help lists the commands, and leaves what's been entered alone" {
   with_server(() => {
     expect codes("desk", ["PAGE 101", "MESS Room 12"]) == "250 250"
-    expect codes("desk", ["HELP"]) == "214 214 214 214 214 214 250"
+    expect codes("desk", ["HELP"]) == "214 214 214 214 214 214 214 250"
     expect codes("desk", ["SEND"]) == "250"
   })
 }

@@ -1,11 +1,20 @@
 // The words of the Simple Network Paging Protocol (RFC 1861): its commands and our replies.
+// CANC is our own.
 import unicode
 import zone { Zone }
 import ./hold_time
 import ./page { Message, PagerId }
 
 // A HOLD whose time is invalid is still a command, with no time, since refusing it bars the send.
-pub type Command = pager(PagerId) | message(Message) | hold(Moment?) | reset | send | help | quit
+pub type Command =
+  | pager(PagerId)
+  | message(Message)
+  | hold(Moment?)
+  | reset
+  | send
+  | cancel(send_id: Text)
+  | help
+  | quit
 
 // Why a command was refused. The connection stays open after each of these.
 pub table Refusal   | code: Int | reason: Str {
@@ -19,9 +28,12 @@ pub table Refusal   | code: Int | reason: Str {
   unknown_pager     | 550       | "That pager is not on the roster"
   invalid_message   | 550       | "Invalid message"
   invalid_time      | 550       | "Invalid delivery date/time"
+  invalid_send_id   | 550       | "Invalid send ID"
+  not_waiting       | 550       | "That send is not waiting"
   too_many_pagers   | 552       | "Maximum entries exceeded"
   queue_full        | 554       | "The queue is full and nothing was queued, start again"
   not_queued        | 554       | "Message failed and nothing was queued, start again"
+  not_changed       | 554       | "That could not be saved and nothing was changed"
 }
 
 pub fn Refusal.reply(self) -> Text {
@@ -36,25 +48,32 @@ pub const help_lines: List<Text> = [
   "214 HOLD <YYMMDDHHMMSS> [+/-HHMM]  holds it until then, for every recipient",
   "214 SEND                           queues the pages and starts again",
   "214 RESE                           starts again",
+  "214 CANC <send ID>                 cancels a send that is waiting",
   "214 QUIT                           closes the connection",
   "250 End of help information",
 ]
 
 // Only the first four letters of a command count, in either case, so PAGE and pager are the same.
 pub fn parse(line: [u8], local: Zone) -> Command fails Refusal {
-  words = line.trim()
-  word_end = words.find_where(byte => byte.is_space()) else words.size
-  argument = words[word_end..].trim()
-  match words[..word_end].first_items(4).upper_ascii().utf8_lossy() {
+  (name, argument) = cut_word(line)
+  match name.first_items(4).upper_ascii().utf8_lossy() {
     "PAGE" => :pager(parse_pager(argument) else fail Refusal.invalid_pager)
     "MESS" => :message(parse_message(argument) else fail Refusal.invalid_message)
     "HOLD" => :hold(hold_time.parse(argument, local))
     "RESE" => without_argument(:reset, argument)
     "SEND" => without_argument(:send, argument)
+    "CANC" => :cancel(parse_send_id(argument) else fail Refusal.invalid_send_id)
     "HELP" => :help
     "QUIT" => without_argument(:quit, argument)
     else => fail Refusal.unknown_command
   }
+}
+
+// Returns the first word and the rest, without the spaces around them.
+fn cut_word(text: [u8]) -> ([u8], [u8]) {
+  words = text.trim()
+  word_end = words.find_where(byte => byte.is_space()) else words.size
+  (words[..word_end], words[word_end..].trim())
 }
 
 // This keeps a stray line of prose, such as "Send towels up", from acting as a command.
@@ -66,3 +85,8 @@ fn without_argument(take command: Command, argument: [u8]) -> Command fails Refu
 fn parse_pager(argument: [u8]) -> PagerId? { PagerId.of(try argument.utf8()) }
 
 fn parse_message(argument: [u8]) -> Message? { Message.of(unicode.trim(try argument.utf8())) }
+
+fn parse_send_id(argument: [u8]) -> Text? {
+  [id] = argument.words().list() else return none
+  try id.utf8()
+}

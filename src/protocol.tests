@@ -40,3 +40,9 @@ test "a message is 1 to 1,024 bytes of UTF-8" {
   expect read_line(each("MESS", "MESS  ", "MESS {"x".repeat(1_025)}")) fails :invalid_message
   expect read_line(concat(["MESS caf", [0xe9]])) fails :invalid_message
 }
+
+test "CANC takes just one id, and keeps its case" {
+  expect read_line("{each("CANC", "cancel")} \t0aB ") == :cancel("0aB")
+  expect read_line(each("CANC", "CANC 0a now", "Cancel room 416")) fails :invalid_send_id
+  expect read_line(concat(["CANC 0a", [0xe9]])) fails :invalid_send_id
+}

@@ -74,9 +74,9 @@ pub State is saved_state.Stored {
     kept_on_time = tx.keeps_rule("a held page doesn't join a line early", is_on_time)
     proved require kept_on_time
 
-    is_intact = after.pages.all_changes(before.pages, (_, was, page) => match (was, page) {
+    is_intact = after.pages.all_changes(before.pages, (key, was, page) => match (was, page) {
       (none, _) => true
-      (some(removed), none) => removed.turn is not none
+      (some(removed), none) => removed.turn is not none or after.pages.count_under(key.0) == 0
       (some(earlier), some(later)) => later == Page {
         ..earlier,
         turn: earlier.turn else later.turn,
@@ -85,13 +85,14 @@ pub State is saved_state.Stored {
     })
 
     kept_intact = tx.keeps_rule(
-      "a queued page only changes by joining a line, and isn't removed before that",
+      "a queued page only changes by joining a line, and before that only leaves with its send",
       is_intact,
     )
     proved require kept_intact
 
     leaves_in_turn = after.pages.all_changes(before.pages, (key, was, page) => {
-      if was is some(removed) and page is none { before.is_first(key, removed) } else { true }
+      removed = was else return true
+      if removed.turn is not none and page is none { before.is_first(key, removed) } else { true }
     })
 
     kept_leaving = tx.keeps_rule("a page only leaves from the front of its line", leaves_in_turn)
@@ -189,6 +190,39 @@ pub fn State.queue(edit self, order: Order, send_id: Str, now: Moment) fails Ref
 
     @pages.insert((send_id, recipient.pager), page)
   }
+}
+
+// The send has pages, and each is held until a time that's still to come.
+pub spec fn State.waits(self, send_id: Str, now: Moment) -> Bool {
+  @pages.count_in(:under(send_id)) > 0 and every key: PageKey {
+    if key.0 == send_id and @pages.row(key) is some(page) {
+      page.turn is none and page.hold_until is some(until) and now < until
+    }
+  }
+}
+
+pub fn State.is_waiting(self, send_id: Str, now: Moment) -> Bool {
+  claim result == @waits(send_id, now)
+
+  keys = @pages.keys_in(:under(send_id))
+  keys.size > 0 and keys.all(key => {
+    @pages.read(key, page => page.turn is none and not is_due(page.hold_until, now)) == true
+  })
+}
+
+// None of the send's pages is left, and the others are as they were.
+pub spec fn State.has_canceled(self, before: State, send_id: Str) -> Bool {
+  every key: PageKey {
+    @pages.row(key) == if key.0 == send_id { none } else { before.pages.row(key) }
+  }
+}
+
+pub fn State.cancel(edit self, send_id: Str, now: Moment) fails Refusal {
+  claim succeeds == (old self).waits(send_id, now)
+  claim if succeeds { @has_canceled(old self, send_id) } else { identical(self, old self) }
+
+  if not @is_waiting(send_id, now) { fail Refusal.not_waiting }
+  for key in @pages.keys_in(:under(send_id)) { @pages.remove(key) }
 }
 
 // Puts a held page in line if its time has come. `turn` comes from `tx.new_id()`.

@@ -34,16 +34,27 @@ test "held pages can't fill the queue, and a send that doesn't fit queues nothin
   expect state.pages.size() == 200_000
 }
 
+test "a send waits until the moment that its time comes, or until a page of it is released" {
+  var state = State {}
+  state.queue(order_for(3, noon), "a", noon - 1h)
+  expect state.is_waiting("a", noon - 1ms) and not state.is_waiting("a", noon)
+  expect not state.is_waiting(each("", "A", "aa"), noon - 1ms)
+
+  state.release(("a", each("0", "1", "2")), "turn", noon)
+  expect state.cancel("a", noon - 1h) fails :not_waiting
+  expect state.pages.size() == 3
+}
+
 // Returns the name of the first rule that this edit breaks at noon, if it leaves Maria that many
-// jobs. Before it, ("held", "0") is held until one o'clock, and her line has ("due", "0") and then
-// the other sends in `behind`.
+// jobs. Before it, ("held", "0") and ("held", "1") are held until one o'clock, and her line has
+// ("due", "0") and then the other sends in `behind`.
 fn broken_rule<E>(
   behind: [Text] = ["later"],
   job_count: Size = 1,
   make_edit: fn(edit State) fails E | Refusal | roster.BadLine,
 ) -> Text {
   var before = State {}
-  before.queue(order_for(1, noon + 1h), "held", noon)
+  before.queue(order_for(2, noon + 1h), "held", noon)
   before.queue(order_for(1, none), "due", noon)
   for send_id in behind { before.queue(order_for(1, none), send_id, noon) }
 
@@ -61,8 +72,9 @@ test "the rules refuse a page that joins a line early" {
   expect broken_rule(state => state.release(("held", "0"), "turn", noon + 1h)) == rule
 }
 
-test "the rules refuse to lose a held page, or to alter any" {
-  rule = "a queued page only changes by joining a line, and isn't removed before that"
+test "the rules refuse to lose a part of a held send, or to alter any page" {
+  rule = "a queued page only changes by joining a line, and before that only leaves with its send"
+  expect broken_rule(state => state.cancel("held", noon)) == "none"
   expect broken_rule(state => state.pages.remove(("due", "0"))) == "none"
   expect broken_rule(state => state.pages.remove(("held", "0"))) == rule
   expect broken_rule(state => {

@@ -77,7 +77,7 @@ spec fn is_obeyed(
     :hold(until) => is_accepted == before.can_hold(until) and after == before.after_hold(until)
     :reset => is_accepted and after.is_empty()
     :send => after.is_empty()
-    :help | :quit => after == before
+    :cancel(_) | :help | :quit => after == before
   }
 }
 
@@ -106,6 +106,15 @@ fn respond(edit draft: Draft, hotel: Hotel, line: [u8]) -> Reply fails Refusal {
   claim every send(_) returned reply { succeeds and result == reply }
   claim if succeeds { send returned _ or not protocol.parse returned :send }
 
+  // CANC acts once on the send that it names, and gets the reply for that. Nothing else cancels.
+  claim before cancel(send_id) {
+    last protocol.parse returned command and command == :cancel(send_id)
+  }
+
+  claim cancel.calls.size <= 1
+  claim every cancel(_) returned reply { succeeds and result == reply }
+  claim if protocol.parse returned :cancel(_) { succeeds == (cancel returned _) }
+
   // Whatever becomes of a SEND or a RESE, the next room's page inherits nothing.
   claim if protocol.parse returned :send | :reset { draft.is_empty() }
 
@@ -127,6 +136,7 @@ fn respond(edit draft: Draft, hotel: Hotel, line: [u8]) -> Reply fails Refusal {
       :carry_on("250 Reset OK")
     }
     :send => send(draft.take_order())
+    :cancel(send_id) => cancel(send_id)
     :help => :carry_on(protocol.help_lines.join("\r\n"))
     :quit => :hang_up("221 OK, goodbye")
   }
@@ -179,6 +189,43 @@ fn save(order: Order) -> Text {
     claim every delivery.accept(_, _, _) returned id { succeeds and result == id }
 
     delivery.accept(edit state, edit tx, order)
+  })
+}
+
+fn cancel(send_id: Str) -> Reply fails Refusal {
+  // The reply is 250 exactly when the change has been saved.
+  claim before save_cancellation(saved) { saved == send_id }
+  claim save_cancellation.calls.size == 1
+  claim (succeeds and result.is_250()) == (save_cancellation returned _)
+
+  // A refusal says that nothing changed, so it's never given for a change that may be saved.
+  claim if fails {
+    save_cancellation failed Refusal
+      or any save_cancellation(_) failed error.Error(e) { e.had_no_effect() }
+  }
+
+  save_cancellation(send_id) catch error.Error(e) {
+    Log.line("can't change a send: {e}")
+    if e.had_no_effect() { fail Refusal.not_changed }
+    return :hang_up("421 Gateway unavailable, the change may have been saved")
+  }
+
+  :carry_on("250 Send canceled")
+}
+
+// Returns once the change is on disk.
+fn save_cancellation(send_id: Str) {
+  claim before delivery.cancel(_, _, canceled) { canceled == send_id }
+  claim Database.change.calls.size == 1
+  claim succeeds == (Database.change returned _)
+  claim if succeeds { delivery.cancel returned _ }
+
+  database.change(rules.no_caller(), (state, tx) => {
+    claim delivery.cancel.calls.size == 1
+    claim succeeds == (delivery.cancel returned _)
+
+    tx.allow_when_full()
+    delivery.cancel(edit state, tx, send_id)
   })
 }
 
