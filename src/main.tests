@@ -664,6 +664,32 @@ test "a send is still waiting if the clock was set back just before it, or the r
   })
 }
 
+test "a send that's partly delivered doesn't wait again when the clock is set back" {
+  set_time_limit(120s)
+  pagers = List.filled_by(300, i => i.zero_pad(3))
+  with_server(() => {
+    send_sigterm()
+    write_file("roster.txt", pagers.map(pager => "{pager} maria\n").join(""))
+    start([])
+    a = send_held(pagers.map(pager => pager[..]), "Room 12", time_in(5s))
+    set_disk_fault(:slow(100ms))
+    expect becomes_true(1m, () => outbox("maria").size > 0)
+    kill()
+    set_disk_fault(:ok)
+    move_clock(-1h)
+    start([])
+    wait(30s)
+
+    // Her line is empty, and the rest of the pages look like a send that's waiting.
+    expect 0 < queued_count() < pagers.size
+    expect codes("later", ["CANC {a}"]) == "550"
+    move_clock(1h)
+    wait(30s)
+    expect outbox("maria") == pagers.map(pager => "{pager} Room 12")
+    expect stored_rows("partly_delivered").is_empty()
+  })
+}
+
 test "a change to a send that can't be saved is refused, and changes nothing" {
   with_server(() => {
     a = send_held(["101", "102"], "Room 12", time_in(1m))

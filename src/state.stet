@@ -47,8 +47,14 @@ pub PageIndexes is store.Indexes<PageKey, Page> {
   }
 }
 
+pub data PartlyDelivered {}
+
 pub type State {
   pub readonly pages: store.Table<PageKey, Page, store.InMemory, PageIndexes> = store.Table(),
+
+  // The sends that have delivered some of their pages and still have others queued. If the clock is
+  // set back before those are released, nothing else shows that the send is no longer waiting.
+  pub readonly partly_delivered: store.Table<Text, PartlyDelivered> = store.Table(),
 }
 
 pub State is store.Tables
@@ -192,8 +198,9 @@ pub fn State.queue(edit self, order: Order, send_id: Str, now: Moment) fails Ref
   }
 }
 
-// The send has pages, and each is held until a time that's still to come.
+// The send has all of its pages, and each is held until a time that's still to come.
 pub spec fn State.waits(self, send_id: Str, now: Moment) -> Bool {
+  if @partly_delivered.row(send_id) is not none { return false }
   @pages.count_in(:under(send_id)) > 0 and every key: PageKey {
     if key.0 == send_id and @pages.row(key) is some(page) {
       page.turn is none and page.hold_until is some(until) and now < until
@@ -204,6 +211,7 @@ pub spec fn State.waits(self, send_id: Str, now: Moment) -> Bool {
 pub fn State.is_waiting(self, send_id: Str, now: Moment) -> Bool {
   claim result == @waits(send_id, now)
 
+  if @partly_delivered.has(send_id) { return false }
   keys = @pages.keys_in(:under(send_id))
   keys.size > 0 and keys.all(key => {
     @pages.read(key, page => page.turn is none and not is_due(page.hold_until, now)) == true
@@ -294,7 +302,17 @@ pub fn State.remove_delivered(edit self, receipt: Receipt) {
     @pages.row(key) == if key == receipt.key { none } else { (old @pages).row(key) }
   }
 
+  // What's left of its send can't be waiting, whatever the clock says.
+  claim every now: Moment { not @waits(receipt.key.0, now) }
+
   page = @pages.get(receipt.key) else panic("a page is only delivered once")
   if not @is_first(receipt.key, page) { panic("a page is only delivered when it's first in line") }
   @pages.remove(receipt.key)
+
+  (send_id, _) = receipt.key
+  if @pages.count_under(send_id) > 0 {
+    @partly_delivered.put(send_id, PartlyDelivered {})
+  } else {
+    @partly_delivered.remove(send_id)
+  }
 }
