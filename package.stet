@@ -8,8 +8,8 @@ limits src/main.stet
 
   // Every change to the queue goes through the functions whose claims cover it, and is saved.
   only src/talk may use server/saved_state.Database.change
-  only src/talk may use src/delivery.accept, src/delivery.cancel
-  only src/delivery may use src/state.State.queue, src/state.State.cancel, src/state.State.release, src/state.State.put_off, src/state.State.remove_delivered
+  only src/talk may use src/delivery.accept, src/delivery.cancel, src/delivery.move
+  only src/delivery may use src/state.State.queue, src/state.State.cancel, src/state.State.move, src/state.State.release, src/state.State.put_off, src/state.State.remove_delivered
   nobody may use saved_state.Tx.skip_proof, saved_state.Tx.rollback, saved_state.Tx.dry_run
 
   // The rule about jobs only looks at lines that change, so nothing else may add or remove a job.

@@ -50,6 +50,49 @@ pub fn cancel(edit state: State, tx: Tx, send_id: Str) {
   state.cancel(send_id, time_now(tx))
 }
 
+// Call this in a change. A hold that it moves to the past ends in that same change, as it would for
+// SEND, unless that would put a page ahead of an earlier hold whose release is late.
+pub fn move(edit state: State, edit tx: Tx, send_id: Str, until: Moment) {
+  claim last time_now returned now and succeeds == (old state).waits(send_id, now)
+  claim if fails { identical(state, old state) }
+
+  // Each of the send's pages has the new time, and is only in line if that has come. No other page
+  // is added, removed or changed.
+  claim if succeeds {
+    last time_now returned now
+      and every key: PageKey { is_moved(old state, state, key, send_id, until, now) }
+  }
+
+  now = time_now(tx)
+  state.move(send_id, until, now)
+  if now < until { return }
+
+  for key in state.pages.keys_in(:under(send_id)) {
+    attendant = state.pages.get(key)?.attendant else panic("a page that was moved is in the queue")
+    if state.first_held(attendant) is some((first, _)) and first == key {
+      state.release(key, tx.new_id(), now)
+      ensure_job(state, edit tx, attendant)
+    }
+  }
+}
+
+spec fn is_moved(
+  before: State,
+  after: State,
+  key: PageKey,
+  send_id: Str,
+  until: Moment,
+  now: Moment,
+) -> Bool {
+  if key.0 == send_id and before.pages.row(key) is some(was) {
+    after.pages.row(key) is some(page)
+      and page == Page { ..was.moved_to(until), turn: page.turn }
+      and (page.turn is none or until <= now)
+  } else {
+    after.pages.row(key) == before.pages.row(key)
+  }
+}
+
 // The page was held until `now` at the latest and is in line, and nothing else about it changed.
 spec fn has_joined(before: State, after: State, key: PageKey, now: Moment) -> Bool {
   before.pages.row(key) is some(was)

@@ -28,3 +28,21 @@ test "each try that doesn't reach a page puts it off by another second, and move
   expect tried_at(state, noon) == sends[200..249]
   expect tried_at(state, noon + 2s) == ["249"]
 }
+
+test "a moved page's first try is at its new time, though the old one was put off" {
+  var state = held_until_noon(1), tx = saved_state.fake_tx("", noon - 1m)
+  state.put_off(("000", "0"))
+  until = noon + each(-1s, 0s, 1h)
+  move(edit state, edit tx, "000", until)
+  expect tried_at(state, until) == ["000"] and tried_at(state, noon + 1s) == []
+}
+
+test "a move to the past joins the line at once, unless an earlier hold's release is late" {
+  var state = held_until_noon(2), tx = saved_state.fake_tx("", noon - 1m)
+  state.move("000", noon - 1h, noon - 1m)
+  is_earliest = each(true, false)
+  move(edit state, edit tx, "001", if is_earliest { noon - 2h } else { noon - 1h })
+
+  in_line = state.pages.all_by(it => it.line).under("maria").keys().map(found => found.0)
+  expect in_line == if is_earliest { ["001"] } else { [] }
+}

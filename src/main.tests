@@ -2,6 +2,7 @@
 import io
 import json
 import tasks
+import time
 import zone
 import server/scenarios {
   becomes_true, checkpoint, close, day, kill, main_host, move_clock, power_loss, read_file,
@@ -618,10 +619,61 @@ test "any connection can cancel a send once, and nobody gets it, though they get
     _ = send_held(["101"], "Room 411", time_in(5s))
     a = send_held(["102", "101"], "Room 412", time_in(5s))
     _ = send_held(["102"], "Room 413", time_in(5s))
-    expect codes("second", ["cancel {a}", "CANC {a}"]) == "250 550"
+    expect codes("second", ["cancel {a}", "CANC {a}", "MOVE {a} {time_in(10s)}"]) == "250 550 550"
     expect queued_count() == 2
     wait(1m)
     expect outbox("maria") == ["101 Room 411"] and outbox("jo") == ["102 Room 413"]
+  })
+}
+
+test "a moved send goes by its new time and then by when it was first sent" {
+  with_server(() => {
+    (first, second) = (time_in(5s), time_in(10s))
+    sent_after = Clock.now()
+    a = send_held(["101"], "Room 413", first)
+    sent_before = Clock.now()
+    _ = send_held(["101", "102"], "Room 414", second)
+    expect codes("second", ["MOVE {a} {second}", "MOVE {a} {second}"]) == "250 250"
+    wait(8s)
+    expect outbox("maria") == []
+    wait(1m)
+    expect outbox("maria") == ["101 Room 413", "101 Room 414"]
+
+    moved = json.parse(outbox_lines("maria")[0])
+    expect moved.at("send").text() == a
+    expect moved.at("held_until").text() == last_field("jo", "held_until")
+    expect time.parse(moved.at("sent_at").text()) is some(at) and sent_after <= at < sent_before
+  })
+}
+
+test "a send can be moved earlier, and again while it's waiting" {
+  with_server(() => {
+    a = send_held(["101", "102"], "Room 12", far_future)
+    expect codes("desk", ["MOVE {a} {time_in(5s)}", "MOVE {a} {time_in(20s)}"]) == "250 250"
+    wait(18s)
+    expect outbox("maria") == [] and outbox("jo") == []
+    wait(2s)
+    expect outbox("maria") == ["101 Room 12"] and outbox("jo") == ["102 Room 12"]
+  })
+}
+
+test "a move to the past ends the hold now, ahead of the next send" {
+  with_server(() => {
+    a = send_held(["101", "102", "104"], "Room 415", far_future)
+    expect codes("desk", ["PAGE 101", "MESS Room 416", "MOVE {a} 2001010000 -0600", "SEND"])
+      == "250 250 250 250"
+    expect outbox("maria") == ["101 Room 415", "104 Room 415", "101 Room 416"]
+    expect outbox("jo") == ["102 Room 415"]
+    expect last_field("jo", "held_until") == "2020-01-01T06:00:00.000Z"
+    expect codes("desk", ["CANC {a}", "MOVE {a} {far_future}"]) == "550 550"
+  })
+}
+
+test "a refused move says whether the time or the send was at fault" {
+  with_server(() => {
+    a = send_held(["101"], "Room 12", far_future)
+    expect exchange("desk", "MOVE {a} soon\r\n") == "550 Invalid delivery date/time\r\n"
+    expect exchange("desk", "MOVE b {far_future}\r\n") == "550 That send is not waiting\r\n"
   })
 }
 
@@ -639,7 +691,7 @@ test "it's too late once a send's time has come, even for a page behind a stuck 
     block_outbox("maria", :folder)
     a = send_held(["101", "102"], "Room 419", time_in(5s))
     expect becomes_true(10s, () => outbox("jo") == ["102 Room 419"])
-    expect codes("desk", ["CANC {a}"]) == "550"
+    expect codes("desk", ["CANC {a}", "MOVE {a} {far_future}"]) == "550 550"
 
     main_host().edit_disk(disk => { _ = disk.folders.swap_remove("outbox/maria.jsonl") })
     wait(15s)
@@ -653,12 +705,12 @@ test "a send is still waiting if the clock was set back just before it, or the r
     send_sigterm()
     write_file("roster.txt", "102 jo\n")
     start([])
-    expect codes("later", ["CANC {a}"]) == "250"
+    expect codes("later", ["MOVE {a} {time_in(2m)}", "CANC {a}"]) == "250 250"
 
     close("desk")
     move_clock(-50s)
     b = send_held(["102"], "Room 14", time_in(7s))
-    expect codes("later", ["CANC {b}"]) == "250"
+    expect codes("later", ["MOVE {b} {time_in(9s)}", "CANC {b}"]) == "250 250"
     wait(3m)
     expect outbox("maria") == [] and outbox("jo") == []
   })
@@ -682,7 +734,7 @@ test "a send that's partly delivered doesn't wait again when the clock is set ba
 
     // Her line is empty, and the rest of the pages look like a send that's waiting.
     expect 0 < queued_count() < pagers.size
-    expect codes("later", ["CANC {a}"]) == "550"
+    expect codes("later", ["CANC {a}", "MOVE {a} {far_future}"]) == "550 550"
     move_clock(1h)
     wait(30s)
     expect outbox("maria") == pagers.map(pager => "{pager} Room 12")
@@ -694,7 +746,7 @@ test "a change to a send that can't be saved is refused, and changes nothing" {
   with_server(() => {
     a = send_held(["101", "102"], "Room 12", time_in(1m))
     set_disk_fault(:full)
-    expect codes("desk", ["CANC {a}", "CANC other"]) == "554 550"
+    expect codes("desk", ["CANC {a}", "MOVE {a} {far_future}", "CANC other"]) == "554 554 550"
     set_disk_fault(:ok)
     wait(1m)
     expect outbox("maria") == ["101 Room 12"] and outbox("jo") == ["102 Room 12"]
@@ -717,12 +769,34 @@ test "whatever fails, CANC withdraws all of a send or none, as its reply says" {
   })
 }
 
+test "whatever fails, MOVE moves all of a send or none, as its reply says" {
+  with_server(() => {
+    a = send_held(["101", "102", "104"], "Room 12", time_in(3m))
+    is_later = each(true, false)
+    until = time_in(if is_later { 6m } else { -1h })
+    reply = simulate(() => codes("desk", ["MOVE {a} {until}"]))
+
+    wait(1m)
+    power_loss()
+    start([])
+    wait(if is_later { 3m } else { 15s })
+    all_pages: (List<Text>, List<Text>) = (["101 Room 12", "104 Room 12"], ["102 Room 12"])
+    outboxes = (outbox("maria"), outbox("jo"))
+    expect outboxes == all_pages or outboxes == ([], [])
+    was_moved = (outboxes == all_pages) != is_later
+    expect if was_moved { reply is not "550" | "554" } else { reply != "250" }
+
+    wait(3m)
+    expect (outbox("maria"), outbox("jo")) == all_pages
+  })
+}
+
 // ## Connections
 
 test "help lists the commands, and leaves what's been entered alone" {
   with_server(() => {
     expect codes("desk", ["PAGE 101", "MESS Room 12"]) == "250 250"
-    expect codes("desk", ["HELP"]) == "214 214 214 214 214 214 214 250"
+    expect codes("desk", ["HELP"]) == "214 214 214 214 214 214 214 214 250"
     expect codes("desk", ["SEND"]) == "250"
   })
 }

@@ -1,5 +1,5 @@
 // The words of the Simple Network Paging Protocol (RFC 1861): its commands and our replies.
-// CANC is our own.
+// CANC and MOVE are our own.
 import unicode
 import zone { Zone }
 import ./hold_time
@@ -12,9 +12,12 @@ pub type Command =
   | hold(Moment?)
   | reset
   | send
-  | cancel(send_id: Text)
+  | amend(send_id: Text, amendment: Amendment)
   | help
   | quit
+
+// What can be done to a send that's waiting.
+pub type Amendment = cancel | move(until: Moment)
 
 // Why a command was refused. The connection stays open after each of these.
 pub table Refusal   | code: Int | reason: Str {
@@ -49,6 +52,7 @@ pub const help_lines: List<Text> = [
   "214 SEND                           queues the pages and starts again",
   "214 RESE                           starts again",
   "214 CANC <send ID>                 cancels a send that is waiting",
+  "214 MOVE <send ID> <time>          gives it a new hold time, written as for HOLD",
   "214 QUIT                           closes the connection",
   "250 End of help information",
 ]
@@ -62,7 +66,12 @@ pub fn parse(line: [u8], local: Zone) -> Command fails Refusal {
     "HOLD" => :hold(hold_time.parse(argument, local))
     "RESE" => without_argument(:reset, argument)
     "SEND" => without_argument(:send, argument)
-    "CANC" => :cancel(parse_send_id(argument) else fail Refusal.invalid_send_id)
+    "CANC" => :amend(parse_send_id(argument) else fail Refusal.invalid_send_id, :cancel)
+    "MOVE" => {
+      (id, time) = cut_word(argument)
+      send_id = parse_send_id(id) else fail Refusal.invalid_send_id
+      :amend(send_id, :move(hold_time.parse(time, local) else fail Refusal.invalid_time))
+    }
     "HELP" => :help
     "QUIT" => without_argument(:quit, argument)
     else => fail Refusal.unknown_command

@@ -42,7 +42,16 @@ test "a message is 1 to 1,024 bytes of UTF-8" {
 }
 
 test "CANC takes just one id, and keeps its case" {
-  expect read_line("{each("CANC", "cancel")} \t0aB ") == :cancel("0aB")
+  expect read_line("{each("CANC", "cancel")} \t0aB ") == :amend("0aB", :cancel)
   expect read_line(each("CANC", "CANC 0a now", "Cancel room 416")) fails :invalid_send_id
   expect read_line(concat(["CANC 0a", [0xe9]])) fails :invalid_send_id
+}
+
+test "MOVE takes an id, and then just a time that HOLD would take" {
+  expect read_line("{each("MOVE", "moved")} 0aB\t{each("000101000000", "0001010100  +0100")}")
+    == :amend("0aB", :move(Moment.from_seconds(946_684_800)))
+  expect read_line("MOVE") fails :invalid_send_id
+  expect read_line(
+    "MOVE 0a {each("", "soon", "000132000000", "000101000000 +0000 x")}"
+  ) fails :invalid_time
 }

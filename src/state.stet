@@ -85,13 +85,18 @@ pub State is saved_state.Stored {
       (some(removed), none) => removed.turn is not none or after.pages.count_under(key.0) == 0
       (some(earlier), some(later)) => later == Page {
         ..earlier,
+        hold_until: if earlier.turn is none {
+          later.hold_until else earlier.hold_until
+        } else {
+          earlier.hold_until
+        },
         turn: earlier.turn else later.turn,
         release_delay: later.release_delay,
       }
     })
 
     kept_intact = tx.keeps_rule(
-      "a queued page only changes by joining a line, and before that only leaves with its send",
+      "a page only changes as its hold moves or ends, and a held one only leaves with its send",
       is_intact,
     )
     proved require kept_intact
@@ -104,12 +109,22 @@ pub State is saved_state.Stored {
     kept_leaving = tx.keeps_rule("a page only leaves from the front of its line", leaves_in_turn)
     proved require kept_leaving
 
+    // If each page that moves agrees with the ones beside it, so does the whole of its send.
+    moves_together = after.pages.all_changes(before.pages, (key, was, page) => {
+      (some(earlier), some(later)) = (was, page) else return true
+      if later.hold_until == earlier.hold_until { return true }
+      after.pages_beside(key).all(other => other.hold_until == later.hold_until)
+    })
+
+    tx.guard_rule("a hold only moves for the whole of a send", moves_together)
+
     // The other rules depend on the library's ids and jobs, which a proof can't see into.
     is_released_in_order = after.pages.all_changes(before.pages, (key, was, page) => {
-      released = was else return true
-      if released.turn is not none or page?.turn is none { return true }
+      (some(earlier), some(released)) = (was, page) else return true
+      if earlier.turn is not none or released.turn is none { return true }
+      until = released.hold_until else return false
       (next_key, next) = after.first_held(released.attendant) else return true
-      (released.hold_end(), key) < (next.hold_end(), next_key)
+      (until, key) < (next.hold_end(), next_key)
     })
 
     tx.guard_rule(
@@ -233,6 +248,35 @@ pub fn State.cancel(edit self, send_id: Str, now: Moment) fails Refusal {
   for key in @pages.keys_in(:under(send_id)) { @pages.remove(key) }
 }
 
+// The new time is also the page's first try, however often the old one was put off.
+pub spec fn Page.moved_to(self, until: Moment) -> Page {
+  Page { ..self, hold_until: until, release_delay: 0s }
+}
+
+// Each of the send's pages has the new time, and the others are as they were.
+pub spec fn State.has_moved(self, before: State, send_id: Str, until: Moment) -> Bool {
+  every key: PageKey {
+    if key.0 == send_id and before.pages.row(key) is some(was) {
+      @pages.row(key) == was.moved_to(until)
+    } else {
+      @pages.row(key) == before.pages.row(key)
+    }
+  }
+}
+
+pub fn State.move(edit self, send_id: Str, until: Moment, now: Moment) fails Refusal {
+  claim succeeds == (old self).waits(send_id, now)
+  claim if succeeds { @has_moved(old self, send_id, until) } else { identical(self, old self) }
+
+  if not @is_waiting(send_id, now) { fail Refusal.not_waiting }
+  for key in @pages.keys_in(:under(send_id)) {
+    _ = @pages.update(key, page => {
+      page.hold_until = until
+      page.release_delay = 0s
+    })
+  }
+}
+
 // Puts a held page in line if its time has come. `turn` comes from `tx.new_id()`.
 pub fn State.release(edit self, key: PageKey, turn: Str, now: Moment) {
   claim if (old @pages).row(key) is some(page) and page.hold_until is some(until) and until <= now {
@@ -290,6 +334,12 @@ pub fn State.first_held(self, attendant: Str) -> (PageKey, Page)? {
 
 fn State.last_turn(self, attendant: Str) -> Text? {
   @pages.all_by(it => it.line).under(attendant).reversed().limit(1).values().first()?.turn
+}
+
+// Returns the pages of the same send that come just before and just after this one.
+fn State.pages_beside(self, key: PageKey) -> List<Page> {
+  @pages.all().under(key.0).before(key).reversed().limit(1).values()
+    + @pages.all().under(key.0).after(key).limit(1).values()
 }
 
 fn State.is_first(self, key: PageKey, page: Page) -> Bool {

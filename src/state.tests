@@ -73,17 +73,34 @@ test "the rules refuse a page that joins a line early" {
 }
 
 test "the rules refuse to lose a part of a held send, or to alter any page" {
-  rule = "a queued page only changes by joining a line, and before that only leaves with its send"
+  rule = "a page only changes as its hold moves or ends, and a held one only leaves with its send"
   expect broken_rule(state => state.cancel("held", noon)) == "none"
   expect broken_rule(state => state.pages.remove(("due", "0"))) == "none"
   expect broken_rule(state => state.pages.remove(("held", "0"))) == rule
   expect broken_rule(state => {
-    _ = state.pages.update(("held", "0"), page => { page.hold_until = noon })
+    _ = state.pages.update(("held", "0"), page => { page.message = "Room 14" })
+  }) == rule
+
+  expect broken_rule(state => {
+    _ = state.pages.update(("held", "0"), page => {
+      page = Page { ..page, hold_until: none, turn: "turn" }
+    })
+  }) == rule
+
+  expect broken_rule(state => {
+    _ = state.pages.update(("due", "0"), page => { page.hold_until = noon })
   }) == rule
 
   expect broken_rule(state => {
     _ = state.pages.update(("due", "0"), page => { page.turn = "sooner" })
   }) == rule
+}
+
+test "the rules refuse to move a part of a send" {
+  expect broken_rule(state => state.move("held", noon + each(-1h, 1h, 2h), noon)) == "none"
+  expect broken_rule(state => {
+    _ = state.pages.update(("held", each("0", "1")), page => { page.hold_until = noon })
+  }) == "a hold only moves for the whole of a send"
 }
 
 test "the rules refuse to remove a page that isn't first in line" {

@@ -8,7 +8,7 @@ import server/rules
 import server/saved_state { Database }
 import ./delivery
 import ./draft { Draft, Order }
-import ./protocol { Command, Refusal }
+import ./protocol { Amendment, Command, Refusal }
 import ./roster { Roster }
 import ./state { database }
 
@@ -77,7 +77,7 @@ spec fn is_obeyed(
     :hold(until) => is_accepted == before.can_hold(until) and after == before.after_hold(until)
     :reset => is_accepted and after.is_empty()
     :send => after.is_empty()
-    :cancel(_) | :help | :quit => after == before
+    :amend(_, _) | :help | :quit => after == before
   }
 }
 
@@ -106,14 +106,15 @@ fn respond(edit draft: Draft, hotel: Hotel, line: [u8]) -> Reply fails Refusal {
   claim every send(_) returned reply { succeeds and result == reply }
   claim if succeeds { send returned _ or not protocol.parse returned :send }
 
-  // CANC acts once on the send that it names, and gets the reply for that. Nothing else cancels.
-  claim before cancel(send_id) {
-    last protocol.parse returned command and command == :cancel(send_id)
+  // CANC and MOVE do what they say, once, and get the reply for that. Nothing else amends a send.
+  claim before amend(send_id, amendment) {
+    last protocol.parse returned command and command == :amend(send_id, amendment)
   }
 
-  claim cancel.calls.size <= 1
-  claim every cancel(_) returned reply { succeeds and result == reply }
-  claim if protocol.parse returned :cancel(_) { succeeds == (cancel returned _) }
+  claim amend.calls.size <= 1
+  claim every amend(_, _) returned reply { succeeds and result == reply }
+  claim after protocol.parse(_, _) returned :amend(_, _) { amend called }
+  claim if amend failed { fails }
 
   // Whatever becomes of a SEND or a RESE, the next room's page inherits nothing.
   claim if protocol.parse returned :send | :reset { draft.is_empty() }
@@ -136,7 +137,7 @@ fn respond(edit draft: Draft, hotel: Hotel, line: [u8]) -> Reply fails Refusal {
       :carry_on("250 Reset OK")
     }
     :send => send(draft.take_order())
-    :cancel(send_id) => cancel(send_id)
+    :amend(send_id, amendment) => amend(send_id, amendment)
     :help => :carry_on(protocol.help_lines.join("\r\n"))
     :quit => :hang_up("221 OK, goodbye")
   }
@@ -192,40 +193,47 @@ fn save(order: Order) -> Text {
   })
 }
 
-fn cancel(send_id: Str) -> Reply fails Refusal {
+fn amend(send_id: Str, amendment: Amendment) -> Reply fails Refusal {
   // The reply is 250 exactly when the change has been saved.
-  claim before save_cancellation(saved) { saved == send_id }
-  claim save_cancellation.calls.size == 1
-  claim (succeeds and result.is_250()) == (save_cancellation returned _)
+  claim before save_amendment(saved_id, saved) { saved_id == send_id and saved == amendment }
+  claim save_amendment.calls.size == 1
+  claim (succeeds and result.is_250()) == (save_amendment returned _)
 
   // A refusal says that nothing changed, so it's never given for a change that may be saved.
   claim if fails {
-    save_cancellation failed Refusal
-      or any save_cancellation(_) failed error.Error(e) { e.had_no_effect() }
+    save_amendment failed Refusal
+      or any save_amendment(_, _) failed error.Error(e) { e.had_no_effect() }
   }
 
-  save_cancellation(send_id) catch error.Error(e) {
+  save_amendment(send_id, amendment) catch error.Error(e) {
     Log.line("can't change a send: {e}")
     if e.had_no_effect() { fail Refusal.not_changed }
     return :hang_up("421 Gateway unavailable, the change may have been saved")
   }
 
-  :carry_on("250 Send canceled")
+  match amendment {
+    :cancel => :carry_on("250 Send canceled")
+    :move(_) => :carry_on("250 Send moved")
+  }
 }
 
 // Returns once the change is on disk.
-fn save_cancellation(send_id: Str) {
-  claim before delivery.cancel(_, _, canceled) { canceled == send_id }
+fn save_amendment(send_id: Str, amendment: Amendment) {
+  claim before delivery.cancel(_, _, id) { id == send_id and amendment == :cancel }
+  claim before delivery.move(_, _, id, until) { id == send_id and amendment == :move(until) }
   claim Database.change.calls.size == 1
   claim succeeds == (Database.change returned _)
-  claim if succeeds { delivery.cancel returned _ }
+  claim if succeeds { delivery.cancel returned _ or delivery.move returned _ }
 
   database.change(rules.no_caller(), (state, tx) => {
-    claim delivery.cancel.calls.size == 1
-    claim succeeds == (delivery.cancel returned _)
+    claim delivery.cancel.calls.size + delivery.move.calls.size == 1
+    claim succeeds == (delivery.cancel returned _ or delivery.move returned _)
 
-    tx.allow_when_full()
-    delivery.cancel(edit state, tx, send_id)
+    tx.allow_when_full()  // Neither adds a page.
+    match amendment {
+      :cancel => delivery.cancel(edit state, tx, send_id)
+      :move(until) => delivery.move(edit state, edit tx, send_id, until)
+    }
   })
 }
 
