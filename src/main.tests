@@ -614,13 +614,101 @@ fn send_held(pagers: [Str], message: Str, until: Str) -> Text {
   replies.lines().last()?.strip_prefix("250 Message queued ") else panic("the send was refused")
 }
 
+// Returns the id from each line of a list, and then its last line.
+fn listed(text: Str = "") -> List<Text> {
+  replies =
+    exchange("lister", "LIST {text}\r\n").lines().filter(line => not line.starts_with("220"))
+  close("lister")
+  replies.map(line => json.parse(line.strip_prefix("214 ") else return "{line}").at("send").text())
+}
+
+test "a list shows a send as its outboxes will, with the attendant for each pager" {
+  with_server(() => {
+    a = send_held(["102", "101"], `Room "412"`, time_in(5s))
+    reply = exchange("desk", "LIST\r\n")
+    wait(5s)
+    times = "\"sent_at\":\"{last_field("jo", "sent_at")}\",\"held_until\":\"{last_field("jo", "held_until")}\""
+    expect reply
+      == `214 {"send":"`
+        + a
+        + `","message":"Room \"412\"",`
+        + times
+        + `,"pagers":{"101":"maria","102":"jo"}}`
+        + "\r\n250 1 waiting\r\n"
+    expect listed() == ["250 0 waiting"]
+  })
+}
+
+test "a list has the first 100 sends that match, by time and then as sent, and counts them all" {
+  set_time_limit(120s)
+  with_server(() => {
+    a = send_held(["101"], "Room 1412", far_future)
+    b = send_held(["101"], "Room 500", far_future)
+    c = send_held(["101"], "Room 412", "980101120000 +0000")
+    expect listed() == [c, a, b, "250 3 waiting"]
+    expect listed("412") == [c, a, "250 2 waiting"]
+    expect listed("Room 412") == [c, "250 1 waiting"]
+    expect listed("room") == ["250 0 waiting"]
+
+    suites = List.filled_by(100, _ => send_held(["101"], "Suite 9", far_future))
+    expect listed() == [c, a, b] + suites[..97] + ["250 103 waiting"]
+    expect listed("Suite") == suites + ["250 100 waiting"]
+    expect codes("desk", ["MOVE {suites[99]} 970101120000 +0000"]) == "250"
+    expect listed() == [suites[99], c, a, b] + suites[..96] + ["250 103 waiting"]
+  })
+}
+
+test "LIST, CANC and MOVE leave the connection's entries and its bar alone, accepted or not" {
+  with_server(() => {
+    a = send_held(["101"], "Room 416", far_future)
+    refused = ["MOVE {a} soon", "MOVE {a}", "CANC", "CANC {a} now", "Cancel room 416"]
+    expect codes("desk", ["PAGE 102", "MESS Room 417"] + refused) == "250 250 550 550 550 550 550"
+    expect exchange("desk", "LIST\r\n").contains(`"held_until":"2099-01-01T12:00:00.000Z"`)
+    expect codes("desk", ["SEND"]) == "250"
+    expect outbox("jo") == ["102 Room 417"]
+
+    expect codes("desk", ["PAGE 102", "MESS Room 418", "HOLD soon"]) == "250 250 550"
+    expect codes("desk", ["MOVE {a} {far_future}", "CANC {a}", "LIST", "SEND"]) == "250 250 250 503"
+  })
+}
+
+test "a cancel and a move survive a power failure" {
+  with_server(() => {
+    a = send_held(["101", "102"], "Room 420", time_in(5s))
+    b = send_held(["101", "102"], "Room 421", time_in(5s))
+    expect codes("desk", ["CANC {a}", "MOVE {b} {far_future}"]) == "250 250"
+    if each(true, false) { power_loss() } else { kill() }
+    start([])
+    wait(1m)
+    expect outbox("maria") == [] and outbox("jo") == []
+    expect listed() == [b, "250 1 waiting"]
+    expect exchange("later", "LIST\r\n").contains(`"held_until":"2099-01-01T12:00:00.000Z"`)
+  })
+}
+
+test "a desk that doesn't read its list holds up nothing, and later gets the list as it was" {
+  set_time_limit(120s)
+  with_server(() => {
+    ids = List.filled_by(30, _ => send_held(["101"], "\u{1}".repeat(1_024), far_future))
+    begun = write_bytes("slow", "LIST\r\n", 0s).bytes().utf8_lossy()
+    wait(1s)
+    expect codes("desk", ["CANC {ids[29]}", "PAGE 101", "MESS Room 12", "SEND"])
+      == "250 250 250 250"
+    expect outbox("maria") == ["101 Room 12"]
+
+    rest = exchange("slow", "")
+    expect rest.contains(ids[29]) and rest.ends_with("250 30 waiting\r\n")
+    expect (begun + rest).count("\n214 ") == 30
+  })
+}
+
 test "any connection can cancel a send once, and nobody gets it, though they get the others" {
   with_server(() => {
     _ = send_held(["101"], "Room 411", time_in(5s))
     a = send_held(["102", "101"], "Room 412", time_in(5s))
     _ = send_held(["102"], "Room 413", time_in(5s))
     expect codes("second", ["cancel {a}", "CANC {a}", "MOVE {a} {time_in(10s)}"]) == "250 550 550"
-    expect queued_count() == 2
+    expect queued_count() == 2 and listed("412") == ["250 0 waiting"]
     wait(1m)
     expect outbox("maria") == ["101 Room 411"] and outbox("jo") == ["102 Room 413"]
   })
@@ -691,6 +779,7 @@ test "it's too late once a send's time has come, even for a page behind a stuck 
     block_outbox("maria", :folder)
     a = send_held(["101", "102"], "Room 419", time_in(5s))
     expect becomes_true(10s, () => outbox("jo") == ["102 Room 419"])
+    expect listed() == ["250 0 waiting"]
     expect codes("desk", ["CANC {a}", "MOVE {a} {far_future}"]) == "550 550"
 
     main_host().edit_disk(disk => { _ = disk.folders.swap_remove("outbox/maria.jsonl") })
@@ -705,11 +794,13 @@ test "a send is still waiting if the clock was set back just before it, or the r
     send_sigterm()
     write_file("roster.txt", "102 jo\n")
     start([])
+    expect exchange("later", "LIST\r\n").contains(`"pagers":{"101":"maria"}`)
     expect codes("later", ["MOVE {a} {time_in(2m)}", "CANC {a}"]) == "250 250"
 
     close("desk")
     move_clock(-50s)
     b = send_held(["102"], "Room 14", time_in(7s))
+    expect listed() == [b, "250 1 waiting"]
     expect codes("later", ["MOVE {b} {time_in(9s)}", "CANC {b}"]) == "250 250"
     wait(3m)
     expect outbox("maria") == [] and outbox("jo") == []
@@ -734,6 +825,7 @@ test "a send that's partly delivered doesn't wait again when the clock is set ba
 
     // Her line is empty, and the rest of the pages look like a send that's waiting.
     expect 0 < queued_count() < pagers.size
+    expect listed() == ["250 0 waiting"]
     expect codes("later", ["CANC {a}", "MOVE {a} {far_future}"]) == "550 550"
     move_clock(1h)
     wait(30s)
@@ -796,7 +888,7 @@ test "whatever fails, MOVE moves all of a send or none, as its reply says" {
 test "help lists the commands, and leaves what's been entered alone" {
   with_server(() => {
     expect codes("desk", ["PAGE 101", "MESS Room 12"]) == "250 250"
-    expect codes("desk", ["HELP"]) == "214 214 214 214 214 214 214 214 250"
+    expect codes("desk", ["HELP"]) == "214 214 214 214 214 214 214 214 214 250"
     expect codes("desk", ["SEND"]) == "250"
   })
 }

@@ -1,5 +1,5 @@
 // The words of the Simple Network Paging Protocol (RFC 1861): its commands and our replies.
-// CANC and MOVE are our own.
+// LIST, CANC and MOVE are our own.
 import unicode
 import zone { Zone }
 import ./hold_time
@@ -12,6 +12,7 @@ pub type Command =
   | hold(Moment?)
   | reset
   | send
+  | list(text: Text)
   | amend(send_id: Text, amendment: Amendment)
   | help
   | quit
@@ -31,6 +32,7 @@ pub table Refusal   | code: Int | reason: Str {
   unknown_pager     | 550       | "That pager is not on the roster"
   invalid_message   | 550       | "Invalid message"
   invalid_time      | 550       | "Invalid delivery date/time"
+  invalid_text      | 550       | "Invalid text to search for"
   invalid_send_id   | 550       | "Invalid send ID"
   not_waiting       | 550       | "That send is not waiting"
   too_many_pagers   | 552       | "Maximum entries exceeded"
@@ -51,6 +53,7 @@ pub const help_lines: List<Text> = [
   "214 HOLD <YYMMDDHHMMSS> [+/-HHMM]  holds it until then, for every recipient",
   "214 SEND                           queues the pages and starts again",
   "214 RESE                           starts again",
+  "214 LIST [text]                    shows the waiting sends, or those with that text",
   "214 CANC <send ID>                 cancels a send that is waiting",
   "214 MOVE <send ID> <time>          gives it a new hold time, written as for HOLD",
   "214 QUIT                           closes the connection",
@@ -66,6 +69,7 @@ pub fn parse(line: [u8], local: Zone) -> Command fails Refusal {
     "HOLD" => :hold(hold_time.parse(argument, local))
     "RESE" => without_argument(:reset, argument)
     "SEND" => without_argument(:send, argument)
+    "LIST" => :list(unicode.trim(argument.utf8() else fail Refusal.invalid_text))
     "CANC" => :amend(parse_send_id(argument) else fail Refusal.invalid_send_id, :cancel)
     "MOVE" => {
       (id, time) = cut_word(argument)

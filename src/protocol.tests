@@ -55,3 +55,12 @@ test "MOVE takes an id, and then just a time that HOLD would take" {
     "MOVE 0a {each("", "soon", "000132000000", "000101000000 +0000 x")}"
   ) fails :invalid_time
 }
+
+test "LIST's text may be blank or longer than any message, but has to be UTF-8" {
+  space = each(" ", "\t", "\u{a0}", "\u{3000}")
+  expect read_line("{each("LIST", "listing")} {space}Room{space}12{space}")
+    == :list("Room{space}12")
+  expect read_line(each("LIST", "LIST {space}")) == :list("")
+  expect read_line("LIST {"x".repeat(1_025)}") is :list(_)
+  expect read_line(concat(["LIST caf", [0xe9]])) fails :invalid_text
+}

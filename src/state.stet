@@ -25,7 +25,7 @@ pub data Page {
   release_delay: Duration = 0s,  // how long after its hold time the next try to release it is
 } where turn is not none or hold_until is not none
 
-fn Page.hold_end(self) -> Moment {
+pub fn Page.hold_end(self) -> Moment {
   @hold_until else panic("a page with no turn has a hold time")
 }
 

@@ -1,4 +1,5 @@
 // Handles one connection. A send is accepted only once its pages are safely on disk.
+import cores
 import error
 import net
 import zone { Zone }
@@ -8,6 +9,7 @@ import server/rules
 import server/saved_state { Database }
 import ./delivery
 import ./draft { Draft, Order }
+import ./listing { Listing }
 import ./protocol { Amendment, Command, Refusal }
 import ./roster { Roster }
 import ./state { database }
@@ -25,12 +27,13 @@ pub const options: listener.Options = listener.Options {
 // What the gateway learns about the hotel at startup.
 pub data Hotel { roster: Roster, zone: Zone }
 
-// A reply, and whether the connection closes after it.
-type Reply = carry_on(Text) | hang_up(Text)
+// A reply, and whether the connection closes after it. It stays open after a list.
+type Reply = carry_on(Text) | hang_up(Text) | list(Listing)
 
 spec fn Reply.is_250(self) -> Bool {
   match self {
     :carry_on(text) | :hang_up(text) => text.starts_with("250")
+    :list(_) => true
   }
 }
 
@@ -53,6 +56,10 @@ pub fn handle_connection(edit connection: listener.Connection, hotel: Hotel) {
     match reply {
       :carry_on(text) => connection.send("{text}\r\n")
       :hang_up(text) => return connection.send("{text}\r\n")
+      :list(found) => {
+        for send_id in found.shown { connection.send("214 {found.describe(send_id)}\r\n") }
+        connection.send("250 {found.count} waiting\r\n")
+      }
     }
   }
 }
@@ -77,7 +84,7 @@ spec fn is_obeyed(
     :hold(until) => is_accepted == before.can_hold(until) and after == before.after_hold(until)
     :reset => is_accepted and after.is_empty()
     :send => after.is_empty()
-    :amend(_, _) | :help | :quit => after == before
+    :list(_) | :amend(_, _) | :help | :quit => after == before
   }
 }
 
@@ -137,6 +144,7 @@ fn respond(edit draft: Draft, hotel: Hotel, line: [u8]) -> Reply fails Refusal {
       :carry_on("250 Reset OK")
     }
     :send => send(draft.take_order())
+    :list(text) => list(text)
     :amend(send_id, amendment) => amend(send_id, amendment)
     :help => :carry_on(protocol.help_lines.join("\r\n"))
     :quit => :hang_up("221 OK, goodbye")
@@ -191,6 +199,16 @@ fn save(order: Order) -> Text {
 
     delivery.accept(edit state, edit tx, order)
   })
+}
+
+fn list(text: Str) -> Reply {
+  claim Database.change never called
+
+  // A search of a full queue is long enough to hold up deliveries, if it never gave way to them.
+  (snapshot, now) = (database.state(), Clock.now())
+  found = cores.compute(() => listing.find(snapshot, text, now))
+    else return :hang_up("421 Gateway service unavailable, goodbye")
+  :list(found)
 }
 
 fn amend(send_id: Str, amendment: Amendment) -> Reply fails Refusal {
