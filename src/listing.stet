@@ -4,26 +4,35 @@ import ./state { State }
 
 const max_shown = 100
 
-// The largest list is some 20 MB of text, and a desk may never read it. So this keeps the snapshot
-// that it was found in, which shares its pages with the queue, and makes one line at a time.
+// A desk may never read its list, so this has to be small. The lines can take 20 MB, and a snapshot
+// would keep every page that's later moved or removed. So it copies just what's shown, with each
+// recipient once, and the lines are made one at a time.
 pub type Listing {
-  snapshot: Frozen<State>,
-  pub readonly shown: List<Text>,  // the ids of the first sends that match
-  pub readonly count: Size,        // how many match in all
+  pub readonly sends: List<ListedSend> = [],
+  pub readonly count: Size,                    // how many match in all
+  recipients: Map<(Text, Text), u32> = Map(),  // a pager and its attendant, and their position here
+}
+
+pub data ListedSend {
+  id: Text,
+  message: Text,
+  sent_at: Moment,
+  held_until: Moment,
+  recipients: List<u32>,
 }
 
 // Sends go by their hold times, and then by their ids, which is the order that they were sent in.
-pub fn find(snapshot: Frozen<State>, text: Str, now: Moment) -> Listing {
-  claim every send_id in result.shown { snapshot.waits(send_id, now) }
-  claim result.shown.size == min(result.count, 100)
+pub fn find(state: State, text: Str, now: Moment) -> Listing {
+  claim every send in result.sends { state.waits(send.id, now) }
+  claim result.sends.size == min(result.count, 100)
 
   var earliest = List<(Moment, Text)>(), count = 0, previous: Text? = none
-  for row in snapshot.pages.all() {
+  for row in state.pages.all() {
     (send_id, _) = row.key()
     if previous == send_id { continue }  // Its first page speaks for the rest.
     previous = send_id
     if not row.read(page => page.message.contains(text)) { continue }
-    if not snapshot.is_waiting(send_id, now) { continue }
+    if not state.is_waiting(send_id, now) { continue }
 
     count += 1
     until = row.read(page => page.hold_end())
@@ -31,7 +40,27 @@ pub fn find(snapshot: Frozen<State>, text: Str, now: Moment) -> Listing {
     earliest.truncate(max_shown)
   }
 
-  Listing { snapshot, shown: earliest.map(found => found.1), count }
+  var listing = Listing { count }
+  for (_, send_id) in earliest { listing.add(state, send_id) }
+  listing
+}
+
+fn Listing.add(edit self, state: State, send_id: Str) {
+  var recipients = List<u32>()
+  for row in state.pages.all().under(send_id) {
+    recipient = (row.key().1, row.read(page => Text(page.attendant)))
+    recipients.push(@recipients.get_or_insert(recipient, u32(@recipients.size)))
+  }
+
+  page = state.pages.all().under(send_id).limit(1).values().first()
+    else panic("a send that's waiting has a page")
+  @sends.push(ListedSend {
+    id: send_id,
+    message: page.message,
+    sent_at: page.sent_at,
+    held_until: page.hold_end(),
+    recipients,
+  })
 }
 
 data ListEntry is Json {
@@ -42,20 +71,13 @@ data ListEntry is Json {
   pagers: Map<Text, Text>,
 }
 
-// Returns the JSON for one of the sends that are shown.
-pub fn Listing.describe(self, send_id: Str) -> Text {
-  page = @snapshot.pages.all().under(send_id).limit(1).values().first()
-    else panic("a send that's shown has a page")
-  var pagers = Map<Text, Text>()
-  for row in @snapshot.pages.all().under(send_id) {
-    pagers[row.key().1] = row.read(it => it.attendant)
-  }
-
+// Returns the JSON for one of its sends.
+pub fn Listing.describe(self, send: ListedSend) -> Text {
   json.encode(ListEntry {
-    send: send_id,
-    message: page.message,
-    sent_at: page.sent_at,
-    held_until: page.hold_end(),
-    pagers,
+    send: send.id,
+    message: send.message,
+    sent_at: send.sent_at,
+    held_until: send.held_until,
+    pagers: Map.of(send.recipients, position => @recipients.key_at(position)),
   })
 }

@@ -57,7 +57,7 @@ pub fn handle_connection(edit connection: listener.Connection, hotel: Hotel) {
       :carry_on(text) => connection.send("{text}\r\n")
       :hang_up(text) => return connection.send("{text}\r\n")
       :list(found) => {
-        for send_id in found.shown { connection.send("214 {found.describe(send_id)}\r\n") }
+        for entry in found.sends { connection.send("214 {found.describe(entry)}\r\n") }
         connection.send("250 {found.count} waiting\r\n")
       }
     }
