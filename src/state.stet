@@ -227,10 +227,13 @@ pub fn State.is_waiting(self, send_id: Str, now: Moment) -> Bool {
   claim result == @waits(send_id, now)
 
   if @partly_delivered.has(send_id) { return false }
-  keys = @pages.keys_in(:under(send_id))
-  keys.size > 0 and keys.all(key => {
-    @pages.read(key, page => page.turn is none and not is_due(page.hold_until, now)) == true
-  })
+  var has_pages = false
+  for row in @pages.all().under(send_id) {
+    if row.read(page => page.turn is not none or is_due(page.hold_until, now)) { return false }
+    has_pages = true
+  }
+
+  has_pages
 }
 
 // None of the send's pages is left, and the others are as they were.
