@@ -845,6 +845,28 @@ test "a change to a send that can't be saved is refused, and changes nothing" {
   })
 }
 
+// The commands arrive just before, at or just after the send's time, in a different order each run.
+test "desks that cancel and move at once, as the hold ends, are each told what really happened" {
+  set_time_limit(120s)
+  with_server(() => {
+    wait(Moment.from_seconds(Clock.now().seconds() + 1) - Clock.now())
+    until = Clock.now() + 5s
+    a = send_held(["101", "102", "104"], "Room 12", time_in(5s))
+    for desk in ["0", "1", "2"] { _ = exchange(desk, "") }
+    wait(until + each(-20ms, -1ms, 0s, 1ms) - Clock.now())
+    commands = ["MOVE {a} {time_in(each(-1h, 1m))}", "CANC {a}", "CANC {a}"]
+    replies = simulate(only: [], () => tasks.map_index(3, i => codes("{i}", [commands[i]])))
+    expect replies.all(reply => reply is "250" | "550")
+
+    wait(2m)
+    cancels = replies[1..].count(reply => reply == "250")
+    outboxes = (outbox("maria"), outbox("jo"))
+    was_delivered = outboxes == (["101 Room 12", "104 Room 12"], ["102 Room 12"])
+    expect (cancels == 0 and was_delivered) or (cancels == 1 and outboxes == ([], []))
+    expect queued_count() == 0
+  })
+}
+
 test "whatever fails, CANC withdraws all of a send or none, as its reply says" {
   with_server(() => {
     a = send_held(["101", "102", "104"], "Room 12", time_in(3m))

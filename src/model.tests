@@ -14,9 +14,15 @@ type Hold = past | one_hour | two_hours
 // `repeat_hold` names the desk's hold time in another form, or a new time if it has none.
 type Command = page(Pager) | message | hold(Hold) | repeat_hold | invalid_hold | send | reset
 
+type Age = Int where 0 <= it <= 3  // how many sends have been accepted since the one that's meant
+type NewTime = fresh(Hold) | same_as(Age)
+
 type Step =
   | enter(Desk, Command)
   | page_room(Desk, Pager, Hold?)
+  | cancel(Desk, Age)
+  | move(Desk, Age, NewTime)
+  | list(Desk, digit: Age?)
   | pass_an_hour
   | crash
   | jam_or_mend  // Pages only build up in a line while its outbox can't be written.
@@ -32,12 +38,13 @@ data Entries {
   bar: Bar = :open,
 }
 
-data Sent { pager: Pager, message: Text, due: Moment }
+data Sent { send: Int, pager: Pager, message: Text, due: Moment }
 
 data Model {
   now: Moment,  // as of the step that's being taken, in whole seconds
   is_jammed: Bool = false,
   desks: Map<Desk, Entries> = Map(),
+  ids: List<Text> = [],  // from the server's replies. A send's number is its position here.
   held: List<Sent> = [],
   in_line: List<Sent> = [],
   delivered: List<Sent> = [],
@@ -88,12 +95,38 @@ fn Model.enter(edit self, desk: Desk, command: Command, message: Str) -> Text {
       text = entered else return "503"
       if pagers.is_empty() or bar is not :open { return "503" }
       for pager in pagers {
-        @held.push(Sent { pager, message: text, due: hold_until else @now })
+        @held.push(Sent { send: @ids.size, pager, message: text, due: hold_until else @now })
       }
     }
   }
 
   "250"
+}
+
+fn Model.send_aged(self, age: Age) -> Int { @ids.size - 1 - age }
+
+fn Model.id_of(self, send: Int) -> Text { @ids.get(send) else "unknown" }
+
+// This is none unless the send is waiting.
+fn Model.hold_of(self, send: Int) -> Moment? { @held.first_where(sent => sent.send == send)?.due }
+
+// Returns a line for each waiting send, as `summary` would, and then the last line.
+fn Model.list(self, text: Str) -> List<Text> {
+  found = @held.filter(sent => sent.message.contains(text)).sorted_by(sent => sent.due)
+  var lines = found.map(sent => {
+    pagers = found.filter(other => other.send == sent.send).map(other => "{other.pager.name}")
+    "{@id_of(sent.send)} {sent.message} {sent.due} {pagers.sorted()}"
+  })
+
+  lines.dedup()
+  lines + ["250 {lines.size} waiting"]
+}
+
+data Listed is json.Json { send: Text, message: Text, held_until: Moment, pagers: Map<Text, Text> }
+
+fn summary(line: Str) -> Text {
+  entry = json.decode<Listed>(line.strip_prefix("214 ") else return line)
+  "{entry.send} {entry.message} {entry.held_until} {entry.pagers.keys()}"
 }
 
 // Does what the server should have done by now. The sort keeps ties in the order they were sent.
@@ -114,6 +147,13 @@ fn real_outbox(pager: Pager) -> List<Text> {
   lines.map(line => json.parse(line).at("message").text())
 }
 
+// Returns the lines of the reply, without any greeting.
+fn ask(edit model: Model, desk: Desk, line: Str) -> List<Text> {
+  _ = model.desks.get_or_insert(desk, Entries {})
+  replies = write_bytes(desk.name, "{line}\r\n", 1s).bytes().utf8_lossy().lines()
+  replies.filter(reply => not reply.starts_with("220")).map(reply => "{reply}")
+}
+
 // Gives the command to the server and to the model, and compares their replies.
 fn enter_in_both(edit model: Model, desk: Desk, command: Command, message: Str) {
   line = match command {
@@ -126,8 +166,24 @@ fn enter_in_both(edit model: Model, desk: Desk, command: Command, message: Str) 
     :reset => "RESE"
   }
 
-  replies = write_bytes(desk.name, "{line}\r\n", 1s).bytes().utf8_lossy().lines()
-  expect replies.last()?.first_bytes(3) == model.enter(desk, command, message)
+  [reply] = ask(edit model, desk, line) else panic("a command gets one line")
+  expect reply.first_bytes(3) == model.enter(desk, command, message)
+  if reply.strip_prefix("250 Message queued ") is some(id) { model.ids.push(id) }
+}
+
+// `until` is none to cancel the send.
+fn amend_in_both(edit model: Model, desk: Desk, age: Age, until: Moment?) {
+  send = model.send_aged(age)
+  line = match until {
+    some(time) => "MOVE {model.id_of(send)} {zone.format("%y%m%d%H%M%S", time)}"
+    none => "CANC {model.id_of(send)}"
+  }
+
+  [reply] = ask(edit model, desk, line) else panic("a command gets one line")
+  expect reply.first_bytes(3) == if model.hold_of(send) is none { "550" } else { "250" }
+  model.held = model.held.filter_map(sent => {
+    if sent.send == send { Sent { ..sent, due: try until } } else { sent }
+  })
 }
 
 fn hang_up_all(edit model: Model) {
@@ -143,6 +199,19 @@ fn take_step(edit model: Model, step: Step, message: Str) {
       for command in [Command.page(pager), :message, :send] {
         enter_in_both(edit model, desk, command, message)
       }
+    }
+    :cancel(desk, age) => amend_in_both(edit model, desk, age, none)
+    :move(desk, age, new_time) => {
+      until = match new_time {
+        :fresh(hold) => hold.end(model.now)
+        :same_as(other) => model.hold_of(model.send_aged(other)) else Hold.one_hour.end(model.now)
+      }
+
+      amend_in_both(edit model, desk, age, until)
+    }
+    :list(desk, digit) => {
+      text = digit.map(it => "{it + 6}") else ""
+      expect ask(edit model, desk, "LIST {text}").map(line => summary(line)) == model.list(text)
     }
     :pass_an_hour => {
       hang_up_all(edit model)
@@ -192,6 +261,20 @@ test "they agree when every page has to wait in line" (steps: Steps) {
   set_time_limit(120s)
   compare_with_model(
     [Step.jam_or_mend] + steps.filter(it => it is not :jam_or_mend) + [:jam_or_mend]
+  )
+}
+
+test "they agree when there are sends to move and cancel from the start" (steps: Steps) {
+  set_time_limit(120s)
+  held: List<Step> = [
+    :page_room(:front, :maria, :two_hours),
+    :enter(:back, :page(:jo)),
+    :page_room(:back, :maria, :one_hour),
+    :page_room(:front, :maria, :one_hour),
+  ]
+
+  compare_with_model(
+    held + steps + [:list(:front, none), :pass_an_hour, :list(:back, none), :pass_an_hour]
   )
 }
 
