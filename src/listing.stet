@@ -28,6 +28,9 @@ pub fn find(state: State, text: Str, now: Moment) -> Listing {
 
   var earliest = List<(Moment, Text)>(), count = 0, previous: Text? = none
   for row in state.pages.all() {
+    invariant every found in earliest { state.waits(found.1, now) }
+    invariant earliest.size == min(count, 100)
+
     (send_id, _) = row.key()
     if previous == send_id { continue }  // Its first page speaks for the rest.
     previous = send_id
@@ -41,11 +44,20 @@ pub fn find(state: State, text: Str, now: Moment) -> Listing {
   }
 
   var listing = Listing { count }
-  for (_, send_id) in earliest { listing.add(state, send_id) }
+  for done, found in earliest {
+    invariant listing.count == count and listing.sends.size == done
+    invariant every i in 0..done { listing.sends[i].id == earliest[i].1 }
+
+    listing.add(state, found.1)
+  }
+
   listing
 }
 
 fn Listing.add(edit self, state: State, send_id: Str) {
+  claim @count == old @count
+  claim @sends.last() is some(added) and added.id == send_id and @sends == old @sends + [added]
+
   var recipients = List<u32>()
   for row in state.pages.all().under(send_id) {
     recipient = (row.key().1, row.read(page => Text(page.attendant)))

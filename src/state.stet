@@ -229,6 +229,13 @@ pub fn State.is_waiting(self, send_id: Str, now: Moment) -> Bool {
   if @partly_delivered.has(send_id) { return false }
   var has_pages = false
   for row in @pages.all().under(send_id) {
+    invariant if has_pages { @pages.count_in(:under(send_id)) > 0 }
+    invariant every key: PageKey {
+      if key.0 == send_id and @pages.row(key) is some(page) and not _rest.rows_left().has(key) {
+        has_pages and page.turn is none and page.hold_until is some(until) and now < until
+      }
+    }
+
     if row.read(page => page.turn is not none or is_due(page.hold_until, now)) { return false }
     has_pages = true
   }
@@ -248,7 +255,16 @@ pub fn State.cancel(edit self, send_id: Str, now: Moment) fails Refusal {
   claim if succeeds { @has_canceled(old self, send_id) } else { identical(self, old self) }
 
   if not @is_waiting(send_id, now) { fail Refusal.not_waiting }
-  for key in @pages.keys_in(:under(send_id)) { @pages.remove(key) }
+  keys = @pages.keys_in(:under(send_id))
+  for done, key in keys {
+    invariant every i in 0..done { @pages.row(keys[i]) is none }
+    invariant every other: PageKey {
+      @pages.row(other) == (old @pages).row(other)
+        or (other.0 == send_id and @pages.row(other) is none)
+    }
+
+    @pages.remove(key)
+  }
 }
 
 // The new time is also the page's first try, however often the old one was put off.
@@ -267,12 +283,23 @@ pub spec fn State.has_moved(self, before: State, send_id: Str, until: Moment) ->
   }
 }
 
+spec fn State.has_moved_page(self, before: State, key: PageKey, until: Moment) -> Bool {
+  before.pages.row(key) is some(was) and @pages.row(key) == was.moved_to(until)
+}
+
 pub fn State.move(edit self, send_id: Str, until: Moment, now: Moment) fails Refusal {
   claim succeeds == (old self).waits(send_id, now)
   claim if succeeds { @has_moved(old self, send_id, until) } else { identical(self, old self) }
 
   if not @is_waiting(send_id, now) { fail Refusal.not_waiting }
-  for key in @pages.keys_in(:under(send_id)) {
+  keys = @pages.keys_in(:under(send_id))
+  for done, key in keys {
+    invariant every i in 0..done { @has_moved_page(old self, keys[i], until) }
+    invariant every other: PageKey {
+      @pages.row(other) == (old @pages).row(other)
+        or (other.0 == send_id and @has_moved_page(old self, other, until))
+    }
+
     _ = @pages.update(key, page => {
       page.hold_until = until
       page.release_delay = 0s
