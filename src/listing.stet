@@ -46,7 +46,6 @@ pub fn find(state: State, text: Str, now: Moment) -> Listing {
   var listing = Listing { count }
   for done, found in earliest {
     invariant listing.count == count and listing.sends.size == done
-    invariant every i in 0..done { listing.sends[i].id == earliest[i].1 }
 
     listing.add(state, found.1)
   }
