@@ -2,7 +2,8 @@
 
 A TCP server that takes room-cleaning pages from a hotel's front desk system, over the Simple Network
 Paging Protocol (RFC 1861), and queues them on disk.
-Each page is appended to its attendant's outbox when it's due.
+Each page is appended to its attendant's outbox when it's due. Three commands beyond the RFC's find,
+move and cancel a send that's being held.
 
 ## Running it
 
@@ -26,21 +27,30 @@ Then, in another bash:
 - **The log** is on standard error. Each failed try at an outbox adds a line such as
   `can't deliver a page to maria: "outbox/maria.jsonl": it's a folder`.
 - **There's no sign-in,** so listen only where the front desk alone can connect.
-- **The queue is kept in memory too.** Allow 512 MB for a full one. With less, it takes fewer pages.
+- **The queue is kept in memory too.** Allow 512 MB for a full one. With less, it takes fewer pages,
+  and moving many large sends in a burst can use up the rest, so that commands fail for a while.
 
 | Command | What it does | Replies |
 |-|-|-|
 | `PAGE id` | Adds a recipient | 250, 550 if it isn't on the roster, 552 after 1,000 recipients |
 | `MESS text` | Gives the message, of up to 1,024 bytes of UTF-8 | 250, 503 if there is one, 550 if it's invalid |
 | `HOLD YYMMDDHHMMSS [+/-HHMM]` | Holds all of this send's pages until then. Without an offset from GMT, the time is in the server's zone (`TZ`) | 250, 503 if there is a different one, 550 if it's invalid |
-| `SEND` | Queues the pages and starts again | 250 once they're on disk, 503 without a recipient or a message or after a refused HOLD, 554 if they can't be queued |
+| `SEND` | Queues the pages and starts again | `250 Message queued ID` once they're on disk, 503 without a recipient or a message or after a refused HOLD, 554 if they can't be queued |
 | `RESE` | Starts again | 250 |
+| `LIST [text]` | Shows the first 100 waiting sends, or those whose message contains the text, by hold time and then as sent | A 214 line for each, then `250 N waiting` with the number that match. 550 if the text isn't UTF-8 |
+| `CANC ID` | Withdraws all of a waiting send's pages | 250 once that's on disk, 550 if the ID is invalid or the send isn't waiting, 554 if it can't be saved |
+| `MOVE ID time` | Gives all of a waiting send's pages a new hold time, written as for HOLD. One in the past ends the hold | As for CANC, and 550 if the time is invalid |
 | `HELP` | Lists the commands | 214 lines, then 250 |
 | `QUIT` | Closes the connection | 221 |
 
 Anything else gets 500. A refused HOLD bars the send, so that its pages can't go out too soon. If
 there was no hold time yet, a corrected HOLD lifts the bar. A connection that's silent for five
 minutes gets 421 and is closed. NOTES.md has the finer points.
+
+A send's ID is the `send` in its outbox lines, and any connection may use it. A send is *waiting*
+while its hold time is still to come, it isn't canceled, and none of its pages has been released.
+LIST shows each as `214 ` and then a JSON object, with `send`, `message`, `sent_at`, `held_until`, and
+`pagers`, which gives each pager's attendant. If SEND, CANC or MOVE gets 421, it may have been saved.
 
 ## What's proved
 **From a command to the queue**
@@ -52,10 +62,24 @@ minutes gets 421 and is closed. NOTES.md has the finer points.
   HOLD bars the send, and a barred SEND is refused and queues nothing. Only SEND, RESE or a send's
   first accepted HOLD lifts the bar, and no other command sets it.
 - A 250 to SEND means that one page has been saved for each accepted pager and for no other, with the
-  message and hold time that were entered, and that the other pages were left alone. No other command
-  queues anything.
+  message and hold time that were entered, and that the other pages were left alone. The reply gives
+  the id that they were saved under. No other command queues anything.
 - SEND is only refused if nothing was queued. The queue has 200,000 places, and holds can't take the
   last 100,000. A send that fits is refused only if memory is short or the store fails.
+
+**Finding, moving and canceling**
+- A 250 to CANC means that a change has been saved which removed every page of that send, and no
+  other. None of them was in line, and the send wasn't on record as partly delivered.
+- A 250 to MOVE means that a change has been saved which gave every page of that send the new time,
+  with its first try then, and put none in line unless that time had come. Nothing else about them
+  changed, and nor did any other page.
+- Both are accepted exactly when the send is waiting, unless the store fails, and are only refused if
+  nothing was saved.
+- Finishing a delivery leaves the rest of its send not waiting, whatever the clock says. That it stays
+  so afterward is only tested.
+- LIST saves nothing, and finds only sends that are waiting, and 100 at most. That it finds all that
+  match the text, and their order, count and JSON, are only tested.
+- None of the three touches the connection's recipients, message, hold time or bar.
 
 These start from a command that has been parsed. Parsing commands, times and the roster is only
 tested. So is the loop that keeps a connection's entries from one line to the next and writes each
@@ -63,14 +87,16 @@ reply, though it's proved never to turn another reply into a 250.
 
 **In the queue**
 - A held page never joins its attendant's line for delivery before its time, by the server's clock,
-  and is never altered or dropped while it waits. A page that's already due joins the line at once.
+  and is only dropped along with the whole of its send. Its attendant, message and `sent_at` never
+  change, and nor does its hold time once it's in line. A page that's due when it's sent joins the
+  line at once.
 - A new held page's first try is set for its hold time. A release either puts the page that was
   noticed in line or puts its next try off by one second. It may put other held pages in line, and
   changes nothing else about any page. That the index of tries follows these times is only tested.
 - The search for an attendant's next page never picks a held one. If any is in line, it finds the one
   with the earliest turn.
-- No change to the store can remove a page that isn't first in its line. Sending and releasing remove
-  none, and finishing a delivery removes just the page that has been written.
+- No change to the store can remove a page from a line unless it's first. Sending, moving and
+  releasing remove none, and finishing a delivery removes just the page that has been written.
 
 **From the queue to an outbox**
 - Only the page that's first in line is written, and it doesn't count as written until its line has
@@ -87,20 +113,24 @@ with no name.
 All of these rely on the library's store, jobs and files. The limits in package.stet keep other
 modules from changing the queue except through the proved functions, and let only src/outbox.stet and
 src/main.stet use files. Nothing stops a new function in src/state.stet from removing a line's first
-page unwritten.
+page unwritten, or from moving or removing a whole held send.
 
 ## What's checked at run time
-The prover can't see into the library's jobs and ids. So these are checked on every change to a page,
-and a change that breaks one isn't saved:
+These are checked on every change to a page, and a change that breaks one isn't saved. The prover
+can't see into the library's jobs and ids, which the first three depend on.
 - An attendant has exactly one delivery job if they have a page in line, and otherwise none.
 - A page joins its line at the back, so that the order of turns is the order of sends and releases.
-- A held page isn't released while one of that attendant's earlier holds is still waiting.
+- A held page isn't released while one of that attendant's earlier holds is still held.
+- A hold time only changes for all of a send's queued pages together.
 
 ## What's only tested
 - That jobs run and holds are released on time, and so that each page does reach its outbox, once and
   in order. The tests include a model of the whole server, desks that send at once, real kills, and
   simulated crashes, power failures and bad disks.
 - The order of the pages within one send, and of holds that are released in the same change.
+- That a MOVE to the past puts its pages in line at once.
+- That LIST, CANC and MOVE answer within two seconds with 100,000 pages held, and that a list which
+  isn't read holds up no page. Dozens of LISTs at the same instant share one core, and take longer.
 - That holds leave memory for pages that are due. The check comes before the save, so many large held
   sends at the same instant can overshoot it.
 - An outbox that's moved away or locked, the privacy of the server's files, the limits on a line's
