@@ -1,7 +1,9 @@
 # Notes
 
 ## Open questions
-None.
+- What should SEND do if a RELO has taken one of its accepted pagers off the roster? Paging its old
+  attendant would break rules 2 and 13, and paging only the others would break rule 1. So the whole
+  send gets 550, nobody is paged, and the desk has to enter it again.
 
 ## Rules that must always hold
 1. When my send is accepted, each pager that was accepted gets exactly one page, and no other does,
@@ -21,10 +23,13 @@ None.
 11. If my MOVE gets 250, each recipient gets that page once, and not before the new time, unless
     it's later moved or canceled.
 12. CANC and MOVE change all of one send's pages or none, and no other page. LIST changes nothing.
+13. Once my RELO gets 250, no later PAGE or SEND, on any connection, goes by an older roster.
+14. A refused RELO leaves the whole of the roster as it was.
+15. RELO changes no page that's already queued.
 
 ## Other rules
-- Only the first four letters of a command count, in either case. SEND, RESE and QUIT get 500 if
-  anything follows them, and do nothing.
+- Only the first four letters of a command count, in either case. SEND, RESE, RELO and QUIT get 500
+  if anything follows them, and do nothing.
 - DATA and a PIN after a pager's ID belong to the second level, and are refused.
 - A pager's ID is up to 64 printable ASCII characters, and has to match the roster exactly.
 - A pager that's named twice in a send is accepted twice, and gets one page. An attendant with two
@@ -32,7 +37,7 @@ None.
 - White space around a message is dropped, and a blank message is invalid.
 - A hold covers every recipient of the send, wherever it comes before SEND, though RFC 1861 applies
   it only to the next PAGE. A HOLD for a different moment gets 503.
-- Every SEND makes the connection forget its entries, even one that's refused with 503 or 554.
+- Every SEND makes the connection forget its entries, even one that's refused with 503, 550 or 554.
 - A refused command other than HOLD or SEND changes nothing.
 - A refused HOLD, whether 550 or 503, bars that connection's send. PAGE and MESS work as usual, but
   SEND gets a 503 that mentions the hold, even if the send also lacks a pager or a message.
@@ -66,6 +71,16 @@ None.
 - A MOVE to a time that has come releases the pages before it replies, except those whose attendant
   has an earlier hold that's late, which follow that one.
 - A page goes to the attendant who had the pager when it was sent, even if the roster changes.
+  A SEND goes by the roster in use when it's read, even if a RELO is answered while it's being saved.
+- SEND gets 550 if one of its pagers is off the roster by then, unless it's barred or incomplete,
+  which gets 503. A pager that left and came back is fine. PAGE for one that has left gets 550, even
+  if it was accepted before, and that doesn't take it out of the send.
+- RELO never touches a connection's recipients, message, hold or bar, and works when the queue is
+  full. RELOs that overlap take turns, and each reads the file in its turn.
+- RELO's reply is `250 N pagers` even if N is 1. A file with no pagers is a good roster, as at
+  startup. A pipe can't be read again, so it gets 554.
+- A 554 to RELO never quotes the file or gives its path. Each 250 or 554 logs one line, with the
+  number of pagers or the reason.
 - If SEND gets 421 or no reply, its pages may have been queued, and sending again may repeat them.
   If CANC or MOVE does, the change may have been saved.
 - The queue takes 200,000 pages, and a held send is refused if it would take it past 100,000.
