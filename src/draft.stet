@@ -6,12 +6,14 @@ import ./roster { Recipient, Roster }
 pub const max_recipients = 1_000
 
 pub type Draft {
-  pub readonly recipients: List<Recipient> = [],
+  pub readonly pagers: List<PagerId> = [],  // These may change hands before the send.
   pub readonly message: Message? = none,
   pub readonly hold_until: Moment? = none,
   pub readonly is_barred: Bool = false,  // A HOLD was refused, so a page could go out too soon.
 }
-  claim has_no_repeats(@recipients)
+  claim every i in 0..@pagers.size {
+    every j in 0..i { @pagers[i] != @pagers[j] }
+  }
 
 // What a client asks for with one SEND.
 pub type Order {
@@ -28,25 +30,18 @@ spec fn has_no_repeats(recipients: [Recipient]) -> Bool {
 }
 
 pub spec fn Draft.is_empty(self) -> Bool {
-  @recipients.is_empty() and @message is none and @hold_until is none and not @is_barred
-}
-
-spec fn Draft.names(self, pager: PagerId) -> Bool {
-  any recipient in @recipients { recipient.pager == pager }
+  @pagers.is_empty() and @message is none and @hold_until is none and not @is_barred
 }
 
 // A pager can be added if it's on the roster and there's room for it.
 pub spec fn Draft.can_add(self, roster: Roster, pager: PagerId) -> Bool {
-  roster.attendants.has(pager) and (@names(pager) or @recipients.size < 1_000)
+  roster.attendants.has(pager) and (@pagers.has(pager) or @pagers.size < 1_000)
 }
 
-// The pager has joined the recipients once, with its own attendant, and nothing else has changed.
-pub spec fn Draft.has_added(self, before: Draft, roster: Roster, pager: PagerId) -> Bool {
-  if before.names(pager) { return self == before }
-  @recipients.last() is some(added)
-    and @recipients == before.recipients + [added]
-    and added.pager == pager
-    and roster.attendants.get(pager) == added.attendant
+// The pager has joined the others once, and nothing else has changed.
+pub spec fn Draft.has_added(self, before: Draft, pager: PagerId) -> Bool {
+  if before.pagers.has(pager) { return self == before }
+  @pagers == before.pagers + [pager]
     and @message == before.message
     and @hold_until == before.hold_until
     and @is_barred == before.is_barred
@@ -63,12 +58,22 @@ pub spec fn Draft.after_hold(self, until: Moment?) -> Draft {
   if @hold_until is none { Draft { ..self, hold_until: until, is_barred: false } } else { self }
 }
 
-pub spec fn Draft.can_send(self) -> Bool {
-  @recipients.size > 0 and @message is not none and not @is_barred
+pub spec fn Draft.can_send(self, roster: Roster) -> Bool {
+  @pagers.size > 0
+    and @message is not none
+    and not @is_barred
+    and every pager in @pagers { roster.attendants.has(pager) }
 }
 
-pub spec fn Order.is_from(self, draft: Draft) -> Bool {
-  @recipients == draft.recipients and draft.message == @message and @hold_until == draft.hold_until
+// The order is what was entered, with the attendant that this roster gives each pager.
+pub spec fn Order.is_from(self, draft: Draft, roster: Roster) -> Bool {
+  draft.message == @message
+    and @hold_until == draft.hold_until
+    and @recipients.size == draft.pagers.size
+    and every i, recipient in @recipients {
+      recipient.pager == draft.pagers[i]
+        and roster.attendants.get(recipient.pager) == recipient.attendant
+    }
 }
 
 pub fn Draft.new() -> Draft {
@@ -80,12 +85,12 @@ pub fn Draft.new() -> Draft {
 // A pager that's named again is accepted again, and still gets one page.
 pub fn Draft.add_pager(edit self, roster: Roster, pager: PagerId) fails Refusal {
   claim succeeds == (old self).can_add(roster, pager)
-  claim if succeeds { @has_added(old self, roster, pager) } else { self == old self }
+  claim if succeeds { @has_added(old self, pager) } else { self == old self }
 
-  recipient = roster.find(pager) else fail Refusal.unknown_pager
-  if @recipients.any(earlier => earlier.pager == pager) { return }
-  if @recipients.size >= max_recipients { fail Refusal.too_many_pagers }
-  @recipients.push(recipient)
+  if not roster.attendants.has(pager) { fail Refusal.unknown_pager }
+  if @pagers.has(pager) { return }
+  if @pagers.size >= max_recipients { fail Refusal.too_many_pagers }
+  @pagers.push(pager)
 }
 
 pub fn Draft.set_message(edit self, message: Message) fails Refusal {
@@ -124,14 +129,22 @@ pub fn Draft.reset(edit self) {
 
 // Returns what SEND should queue. It empties the draft even if it fails, so that a room whose page
 // was refused leaves nothing to the next room's.
-pub fn Draft.take_order(edit self) -> Order fails Refusal {
+pub fn Draft.take_order(edit self, roster: Roster) -> Order fails Refusal {
   claim @is_empty()
-  claim succeeds == (old self).can_send()
+  claim succeeds == (old self).can_send(roster)
   claim if old @is_barred { fails :barred }
-  claim if succeeds { result.is_from(old self) }
+  claim if succeeds { result.is_from(old self, roster) }
 
-  Draft { recipients, message, hold_until, is_barred } = replace(edit self, Draft {})
+  Draft { pagers, message, hold_until, is_barred } = replace(edit self, Draft {})
   if is_barred { fail Refusal.barred }
-  if recipients.is_empty() { fail Refusal.incomplete }
-  Order { recipients, message: message else fail Refusal.incomplete, hold_until }
+  if pagers.is_empty() { fail Refusal.incomplete }
+  text = message else fail Refusal.incomplete
+
+  // Leaving a pager out would let the desk think that it had been paged.
+  var recipients = List<Recipient>()
+  for pager in pagers {
+    recipients.push(roster.find(pager) else fail Refusal.pager_left)
+  }
+
+  Order { recipients, message: text, hold_until }
 }

@@ -30,6 +30,7 @@ pub table Refusal   | code: Int | reason: Str {
   incomplete        | 503       | "Pager ID or message missing, start again"
   invalid_pager     | 550       | "Invalid pager ID"
   unknown_pager     | 550       | "That pager is not on the roster"
+  pager_left        | 550       | "A pager has left the roster and nothing was queued, start again"
   invalid_message   | 550       | "Invalid message"
   invalid_time      | 550       | "Invalid delivery date/time"
   invalid_text      | 550       | "Invalid text to search for"

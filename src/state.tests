@@ -10,7 +10,7 @@ fn order_for(count: Size, hold_until: Moment?) -> Order {
   for i in 0..count { draft.add_pager(pagers, "{i}") }
   draft.set_message("Room 12")
   if hold_until is some(until) { draft.set_hold(until) }
-  draft.take_order()
+  draft.take_order(pagers)
 }
 
 // Returns a queue in which this many sends to Maria are held until noon, with ids from "000" up.

@@ -73,10 +73,9 @@ spec fn is_obeyed(
   is_accepted: Bool,
 ) -> Bool {
   match command {
-    :pager(pager) if before.can_add(roster, pager) =>
-      is_accepted and after.has_added(before, roster, pager)
+    :pager(pager) if before.can_add(roster, pager) => is_accepted and after.has_added(before, pager)
     :message(message) if before.message is none => is_accepted
-      and after.recipients == before.recipients
+      and after.pagers == before.pagers
       and after.message == message
       and after.hold_until == before.hold_until
       and after.is_barred == before.is_barred
@@ -99,10 +98,13 @@ fn respond(edit draft: Draft, hotel: Hotel, line: [u8]) -> Reply fails Refusal {
   claim if protocol.parse failed { fails and draft == old draft }
 
   // SEND sends what was entered, once, if it's complete and isn't barred. Nothing else sends.
-  claim before send(order) { protocol.parse returned :send and order.is_from(old draft) }
+  claim before send(order) {
+    protocol.parse returned :send and order.is_from(old draft, hotel.roster)
+  }
+
   claim send.calls.size <= 1
   claim after protocol.parse(_, _) returned :send {
-    if (old draft).can_send() { send called } else { send never called }
+    if (old draft).can_send(hotel.roster) { send called } else { send never called }
   }
 
   // A refused HOLD never leaves a draft that SEND would send.
@@ -143,7 +145,7 @@ fn respond(edit draft: Draft, hotel: Hotel, line: [u8]) -> Reply fails Refusal {
       draft.reset()
       :carry_on("250 Reset OK")
     }
-    :send => send(draft.take_order())
+    :send => send(draft.take_order(hotel.roster))
     :list(text) => list(text)
     :amend(send_id, amendment) => amend(send_id, amendment)
     :help => :carry_on(protocol.help_lines.join("\r\n"))
