@@ -18,4 +18,8 @@ limits src/main.stet
 
   // A page that's written some other way could be early, or a repeat.
   only src/delivery may use src/outbox.add_page
-  only src/main, src/outbox may use files
+  only src/main, src/outbox, src/shift may use files
+
+  // The roster in use only changes by a RELO.
+  only src/talk may use src/shift.reload
+  only src/shift may use src/shift.Shift.replace

@@ -2,6 +2,7 @@
 import cli
 import io
 import net
+import semaphore { Semaphore }
 import settings
 import system
 import tasks
@@ -10,6 +11,7 @@ import server/listener
 import server/saved_state
 import ./delivery
 import ./roster { Roster }
+import ./shift { InUse, Reloads, Shift }
 import ./state { database }
 import ./talk { Hotel }
 
@@ -21,8 +23,7 @@ data Options is cli.Cli {
 }
 
 fn load_roster(file: Path) -> Roster {
-  text = io.read_text(file) catch e { fail settings.invalid("--roster", "{e}") }
-  roster.parse(text) catch e { fail settings.invalid("--roster", "{e}") }
+  shift.read_roster(file) catch e { fail settings.invalid("--roster", "{e}") }
 }
 
 fn serve(address: net.Address, hotel: Hotel, outboxes: Path) {
@@ -41,10 +42,13 @@ fn serve(address: net.Address, hotel: Hotel, outboxes: Path) {
 fn main() {
   system.private_file_modes()  // so that this machine's other users can't read what it saves
   options = cli.read<Options>("gateway")
-  hotel = Hotel { roster: load_roster(options.roster.path()), zone: zone.local(system.time_zone()) }
+  first_roster = load_roster(options.roster.path())
+  hotel = Hotel { roster_file: options.roster.path(), zone: zone.local(system.time_zone()) }
   outboxes = options.outbox.path()
   io.make_folders(outboxes)
   with saved_state.Store = database.open_in(options.data.path(), saved_state.Options {}) {
-    database.upkeep().run(() => serve(options.listen, hotel, outboxes))
+    with Shift = InUse(first_roster), Reloads = Semaphore(1) {
+      database.upkeep().run(() => serve(options.listen, hotel, outboxes))
+    }
   }
 }

@@ -6,7 +6,8 @@ import time
 import zone
 import server/scenarios {
   becomes_true, checkpoint, close, day, kill, main_host, move_clock, power_loss, read_file,
-  run_command, send_sigterm, set_disk_fault, start, stored_rows, wait, write_bytes, write_file,
+  remove_file, run_command, send_sigterm, set_disk_fault, start, stored_rows, wait, write_bytes,
+  write_file,
 }
 
 with scenarios
@@ -905,12 +906,150 @@ test "whatever fails, MOVE moves all of a send or none, as its reply says" {
   })
 }
 
+// ## A change of shift
+
+const evening_roster = "5551001 li\n5551003 sam\n5551004 sam\n"
+
+fn with_morning_shift(scenario: fn()) {
+  files = [("roster.txt", "5551001 maria\n5551002 jo\n".bytes)]
+  scenarios.run(main, settings: arguments.words().list(), files: files, scenario)
+}
+
+test "a new roster counts from RELO on, for connections that are already open" {
+  with_morning_shift(() => {
+    for desk in ["first", "second"] { _ = exchange(desk, "") }
+    write_file("evening.txt", evening_roster)
+    main_host().run_function(() => io.rename("evening.txt", "roster.txt"))
+    expect codes("second", ["PAGE 5551003"]) == "550"
+
+    since = checkpoint()
+    expect exchange("first", "reload\r\nRELO\r\n") == "250 3 pagers\r\n250 3 pagers\r\n"
+    expect since.log_lines().map(line => line.contains("3 pagers")) == [true, true]
+    expect codes("second", ["PAGE 5551002", "PAGE 5551003", "PAGE 5551001"]) == "550 250 250"
+    expect codes("second", ["MESS Room 412", "SEND"]) == "250 250"
+    expect outbox("sam") == ["5551003 Room 412"] and outbox("li") == ["5551001 Room 412"]
+    expect outbox("maria") == [] and outbox("jo") == []
+  })
+}
+
+test "queued pages keep their attendants through a RELO, whether they're held or in line" {
+  with_morning_shift(() => {
+    block_outbox("maria", :denied)
+    expect codes("desk", ["PAGE 5551001", "MESS Room 412", "SEND"]) == "250 250 250"
+    a = send_held(["5551001", "5551002"], "Room 413", far_future)
+    b = send_held(["5551002"], "Room 414", far_future)
+    queued = stored_rows("pages")
+    write_file("roster.txt", evening_roster)
+    expect codes("desk", ["RELO"]) == "250"
+    expect stored_rows("pages") == queued
+
+    expect listed() == [a, b, "250 2 waiting"]
+    expect exchange("desk", "LIST 413\r\n").contains(`"pagers":{"5551001":"maria","5551002":"jo"}`)
+    expect codes("desk", ["MOVE {a} 2001010000", "CANC {b}"]) == "250 250"
+    main_host().edit_disk(disk => { disk.denied = [] })
+    wait(15s)
+    expect outbox("maria") == ["5551001 Room 412", "5551001 Room 413"]
+    expect outbox("jo") == ["5551002 Room 413"] and outbox("li") == []
+  })
+}
+
+test "RELO isn't a reset, and a page goes to whoever has its pager at SEND" {
+  with_morning_shift(() => {
+    expect codes("desk", ["PAGE 5551001", "MESS Room 414"]) == "250 250"
+    write_file("roster.txt", evening_roster)
+    expect codes(each("desk", "second"), ["RELO"]) == "250"
+    expect codes("desk", ["SEND"]) == "250"
+    expect outbox("li") == ["5551001 Room 414"] and outbox("maria") == []
+
+    expect codes("desk", ["PAGE 5551003", "MESS Room 415", "HOLD soon", "RELO", "SEND"])
+      == "250 250 550 250 503"
+    expect codes("desk", ["PAGE 5551003", "MESS Room 416", hold_for(1m), "RELO", "SEND"])
+      == "250 250 250 250 250"
+    expect outbox("sam") == []
+    wait(1m)
+    expect outbox("sam") == ["5551003 Room 416"]
+  })
+}
+
+test "a send pages nobody if one of its pagers has left the roster, unless it has come back" {
+  with_morning_shift(() => {
+    expect codes("desk", ["PAGE 5551001", "PAGE 5551002", "MESS Room 412"]) == "250 250 250"
+    expect codes("slow", ["PAGE 5551002", "MESS Room 413"]) == "250 250"
+    write_file("roster.txt", evening_roster)
+    expect codes("desk", ["RELO", "PAGE 5551002", "SEND", "SEND"]) == "250 550 550 503"
+
+    write_file("roster.txt", "5551002 sam\n")
+    expect codes("slow", ["RELO", "SEND"]) == "250 250"
+    expect outbox("sam") == ["5551002 Room 413"] and queued_count() == 0
+    expect outbox("li") == [] and outbox("maria") == [] and outbox("jo") == []
+  })
+}
+
+test "a bad roster is refused by its line, which isn't quoted, and none of it is used" {
+  with_morning_shift(() => {
+    _ = exchange("desk", "")
+    write_file("roster.txt", "# evening\n5551003 sam\n5551003 li\n")
+    since = checkpoint()
+    reason = "line 3: this pager is already listed"
+    expect exchange("desk", "RELO\r\n") == "554 Roster not reloaded, {reason}\r\n"
+    expect since.log_lines().map(line => line.contains(reason)) == [true]
+    expect codes("desk", ["PAGE 5551003", "PAGE 5551002"]) == "550 250"
+  })
+}
+
+table Unreadable | reason: Str {
+  missing        | "no such file"
+  folder         | "it's a folder"
+  not_text       | "UTF-8"
+}
+
+test "a roster that can't be read is refused, and the old one serves until a good one comes" {
+  with_morning_shift(() => {
+    expect codes("desk", ["PAGE 5551001", "MESS Room 412"]) == "250 250"
+    fault = each(Unreadable.all)
+    remove_file("roster.txt")
+    match fault {
+      :missing => {}
+      :folder => main_host().edit_disk(disk => { disk.folders["roster.txt"] = true })
+      :not_text => write_file("roster.txt", concat([evening_roster, "# caf", [0xe9]]))
+    }
+
+    since = checkpoint()
+    expect exchange("desk", "RELO\r\n") == "554 Roster not reloaded, the file could not be read\r\n"
+    expect since.log_lines().map(line => line.contains(fault.reason)) == [true]
+    expect codes("desk", ["SEND"]) == "250"
+    expect outbox("maria") == ["5551001 Room 412"]
+
+    main_host().edit_disk(disk => { _ = disk.folders.swap_remove("roster.txt") })
+    write_file("roster.txt", evening_roster)
+    expect exchange("desk", "RELO\r\n") == "250 3 pagers\r\n"
+  })
+}
+
+test "RELO does nothing if anything follows it, and HELP lists it" {
+  with_morning_shift(() => {
+    write_file("roster.txt", evening_roster)
+    since = checkpoint()
+    expect codes("desk", ["Relocate the guest", "RELO other.txt", "PAGE 5551003"]) == "500 500 550"
+    expect not since.was_logged("roster")
+    expect exchange("desk", "HELP\r\n").contains("\r\n214 RELO ")
+  })
+}
+
+test "a roster with no pagers is accepted, as it is at startup" {
+  with_morning_shift(() => {
+    write_file("roster.txt", "")
+    expect exchange("desk", "RELO\r\n").ends_with("\r\n250 0 pagers\r\n")
+    expect codes("desk", ["PAGE 5551001"]) == "550"
+  })
+}
+
 // ## Connections
 
 test "help lists the commands, and leaves what's been entered alone" {
   with_server(() => {
     expect codes("desk", ["PAGE 101", "MESS Room 12"]) == "250 250"
-    expect codes("desk", ["HELP"]) == "214 214 214 214 214 214 214 214 214 250"
+    expect codes("desk", ["HELP"]) == "214 214 214 214 214 214 214 214 214 214 250"
     expect codes("desk", ["SEND"]) == "250"
   })
 }

@@ -1,5 +1,5 @@
 // The words of the Simple Network Paging Protocol (RFC 1861): its commands and our replies.
-// LIST, CANC and MOVE are our own.
+// LIST, CANC, MOVE and RELO are our own.
 import unicode
 import zone { Zone }
 import ./hold_time
@@ -14,6 +14,7 @@ pub type Command =
   | send
   | list(text: Text)
   | amend(send_id: Text, amendment: Amendment)
+  | reload
   | help
   | quit
 
@@ -57,6 +58,7 @@ pub const help_lines: List<Text> = [
   "214 LIST [text]                    shows the waiting sends, or those with that text",
   "214 CANC <send ID>                 cancels a send that is waiting",
   "214 MOVE <send ID> <time>          gives it a new hold time, written as for HOLD",
+  "214 RELO                           reads the roster again",
   "214 QUIT                           closes the connection",
   "250 End of help information",
 ]
@@ -77,6 +79,7 @@ pub fn parse(line: [u8], local: Zone) -> Command fails Refusal {
       send_id = parse_send_id(id) else fail Refusal.invalid_send_id
       :amend(send_id, :move(hold_time.parse(time, local) else fail Refusal.invalid_time))
     }
+    "RELO" => without_argument(:reload, argument)
     "HELP" => :help
     "QUIT" => without_argument(:quit, argument)
     else => fail Refusal.unknown_command

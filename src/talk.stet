@@ -11,7 +11,8 @@ import ./delivery
 import ./draft { Draft, Order }
 import ./listing { Listing }
 import ./protocol { Amendment, Command, Refusal }
-import ./roster { Roster }
+import ./roster { BadLine, Roster }
+import ./shift { Shift }
 import ./state { database }
 
 const max_line_size = 4_096
@@ -25,7 +26,7 @@ pub const options: listener.Options = listener.Options {
 }
 
 // What the gateway learns about the hotel at startup.
-pub data Hotel { roster: Roster, zone: Zone }
+pub data Hotel { roster_file: Path, zone: Zone }
 
 // A reply, and whether the connection closes after it. It stays open after a list.
 type Reply = carry_on(Text) | hang_up(Text) | list(Listing)
@@ -43,7 +44,7 @@ pub fn handle_connection(edit connection: listener.Connection, hotel: Hotel) {
     if bytes.starts_with("250") { last respond returned reply and reply.is_250() }
   }
 
-  claim before respond(_, _, given) {
+  claim before respond(_, _, _, given) {
     last listener.Connection.read_line returned line and line == given
   }
 
@@ -52,7 +53,10 @@ pub fn handle_connection(edit connection: listener.Connection, hotel: Hotel) {
   loop {
     connection.mark_idle()  // A shutdown doesn't wait for a connection that is between commands.
     line = connection.read_line(max_line_size)
-    reply = respond(edit draft, hotel, line) catch refusal { Reply.carry_on(refusal.reply()) }
+    reply = respond(edit draft, hotel, Shift.roster(), line) catch refusal {
+      Reply.carry_on(refusal.reply())
+    }
+
     match reply {
       :carry_on(text) => connection.send("{text}\r\n")
       :hang_up(text) => return connection.send("{text}\r\n")
@@ -83,28 +87,28 @@ spec fn is_obeyed(
     :hold(until) => is_accepted == before.can_hold(until) and after == before.after_hold(until)
     :reset => is_accepted and after.is_empty()
     :send => after.is_empty()
-    :list(_) | :amend(_, _) | :help | :quit => after == before
+    :list(_) | :amend(_, _) | :reload | :help | :quit => after == before
   }
 }
 
-fn respond(edit draft: Draft, hotel: Hotel, line: [u8]) -> Reply fails Refusal {
+fn respond(edit draft: Draft, hotel: Hotel, roster: Roster, line: [u8]) -> Reply fails Refusal {
   // The line is read once, and the draft holds just what has been accepted.
   claim protocol.parse.calls.size == 1
   claim before protocol.parse(parsed, _) { parsed == line }
   claim every protocol.parse(_, _) returned command {
-    is_obeyed(command, hotel.roster, old draft, draft, succeeds and result.is_250())
+    is_obeyed(command, roster, old draft, draft, succeeds and result.is_250())
   }
 
   claim if protocol.parse failed { fails and draft == old draft }
 
   // SEND sends what was entered, once, if it's complete and isn't barred. Nothing else sends.
   claim before send(order) {
-    protocol.parse returned :send and order.is_from(old draft, hotel.roster)
+    protocol.parse returned :send and order.is_from(old draft, roster)
   }
 
   claim send.calls.size <= 1
   claim after protocol.parse(_, _) returned :send {
-    if (old draft).can_send(hotel.roster) { send called } else { send never called }
+    if (old draft).can_send(roster) { send called } else { send never called }
   }
 
   // A refused HOLD never leaves a draft that SEND would send.
@@ -130,7 +134,7 @@ fn respond(edit draft: Draft, hotel: Hotel, line: [u8]) -> Reply fails Refusal {
 
   match protocol.parse(line, hotel.zone) {
     :pager(pager) => {
-      draft.add_pager(hotel.roster, pager)
+      draft.add_pager(roster, pager)
       :carry_on("250 Pager ID accepted")
     }
     :message(message) => {
@@ -145,9 +149,10 @@ fn respond(edit draft: Draft, hotel: Hotel, line: [u8]) -> Reply fails Refusal {
       draft.reset()
       :carry_on("250 Reset OK")
     }
-    :send => send(draft.take_order(hotel.roster))
+    :send => send(draft.take_order(roster))
     :list(text) => list(text)
     :amend(send_id, amendment) => amend(send_id, amendment)
+    :reload => reload(hotel.roster_file)
     :help => :carry_on(protocol.help_lines.join("\r\n"))
     :quit => :hang_up("221 OK, goodbye")
   }
@@ -255,6 +260,19 @@ fn save_amendment(send_id: Str, amendment: Amendment) {
       :move(until) => delivery.move(edit state, edit tx, send_id, until)
     }
   })
+}
+
+fn reload(file: Path) -> Reply {
+  count = shift.reload(file) catch e {
+    Log.line("can't reload the roster: {e}")
+    return match e {
+      BadLine(bad) => :carry_on("554 Roster not reloaded, {bad}")
+      else => :carry_on("554 Roster not reloaded, the file could not be read")
+    }
+  }
+
+  Log.line("reloaded the roster: {count} pagers")
+  :carry_on("250 {count} pagers")
 }
 
 // The listener calls this when a connection ends, unless `handle_connection` returned.

@@ -1,0 +1,35 @@
+// The roster that's in use, which all connections share, and how a change of shift replaces it.
+import io
+import semaphore { Semaphore }
+import tasks
+import ./roster { BadLine, Roster }
+
+pub shared port Shift = InUse { roster, replace }
+
+pub type InUse { current: Frozen<Roster> }
+
+pub fn InUse.new(take first: Roster) -> InUse { InUse { current: Frozen.of(first) } }
+
+fn InUse.roster(self) -> Frozen<Roster> { @current }
+
+fn InUse.replace(edit self, take next: Frozen<Roster>) { @current = next }
+
+// Reloads take turns. Otherwise one that read the file earlier could finish later, and bring back
+// an older roster.
+pub shared port Reloads = Semaphore
+
+pub fn read_roster(file: Path) -> Roster { roster.parse(io.read_text(file)) }
+
+// Returns the number of pagers, once every connection has the new roster.
+pub fn reload(file: Path) -> Size {
+  semaphore.with_permit(Reloads, () => {
+    // Startup has emptied a pipe, so reading it again would find no pagers, or wait for ever.
+    if io.stat(file)?.kind == :pipe { fail io.error(file, :not_file) }
+
+    // A file that's too large for memory stops only this call, so that the desk can be told.
+    next = tasks.isolated(() => Frozen.of(read_roster(file)))
+    count = next.attendants.size
+    Shift.replace(next)
+    count
+  })
+}
