@@ -2,7 +2,6 @@
 import cli
 import io
 import net
-import semaphore { Semaphore }
 import settings
 import system
 import tasks
@@ -47,7 +46,7 @@ fn main() {
   outboxes = options.outbox.path()
   io.make_folders(outboxes)
   with saved_state.Store = database.open_in(options.data.path(), saved_state.Options {}) {
-    with Shift = InUse(first_roster), Reloads = Semaphore(1) {
+    with Shift = InUse(first_roster), Reloads = shift.one_at_a_time() {
       database.upkeep().run(() => serve(options.listen, hotel, outboxes))
     }
   }

@@ -1044,6 +1044,25 @@ test "a roster with no pagers is accepted, as it is at startup" {
   })
 }
 
+// The file only grows, so a roster that lacks a desk's pager is older than the one that it loaded.
+test "desks that reload and send at once never go back to an older roster" {
+  with_morning_shift(() => {
+    for desk in ["0", "1", "2"] { _ = exchange(desk, "") }
+    simulate(only: [], () => {
+      _ = tasks.map_index(3, i => {
+        main_host().edit_disk(disk => {
+          disk.files.get_or_insert("roster.txt", []).extend("{i} sam\n")
+        })
+
+        expect codes("{i}", ["RELO", "PAGE {i}", "MESS Room 12", "SEND"]) == "250 250 250 250"
+        expect codes("{i}", ["PAGE {i}"]) == "250"
+      })
+    })
+
+    expect outbox("sam").sorted() == ["0 Room 12", "1 Room 12", "2 Room 12"]
+  })
+}
+
 // ## Connections
 
 test "help lists the commands, and leaves what's been entered alone" {

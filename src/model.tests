@@ -2,7 +2,7 @@
 // nothing of the server's.
 import json
 import zone
-import server/scenarios { close, kill, main_host, read_file, start, wait, write_bytes }
+import server/scenarios { close, kill, main_host, read_file, start, wait, write_bytes, write_file }
 import ./main
 
 with scenarios
@@ -17,12 +17,33 @@ type Command = page(Pager) | message | hold(Hold) | repeat_hold | invalid_hold |
 type Age = Int where 0 <= it <= 3  // how many sends have been accepted since the one that's meant
 type NewTime = fresh(Hold) | same_as(Age)
 
+// The attendant who has each pager, if anyone does. Pagers are named for the morning shift.
+table Shift | maria: Str | jo: Str | stranger: Str {
+  morning   | "maria"    | "jo"    | ""
+  evening   | "jo"       | "maria" | "maria"
+  night     | "jo"       | ""      | ""
+}
+
+fn Shift.attendants(self) -> Map<Pager, Text> {
+  all: List<(Pager, Text)> = [(:maria, @maria), (:jo, @jo), (:stranger, @stranger)]
+  Map.of_pairs(all.filter(((_, attendant)) => not attendant.is_empty()))
+}
+
+data RosterFile { shift: Shift = :morning, ends_badly: Bool = false }
+
+fn RosterFile.contents(self) -> Text {
+  lines = @shift.attendants().map((pager, attendant) => "{pager.name} {attendant}\n")
+  lines.join("") + if @ends_badly { "oops\n" } else { "" }
+}
+
 type Step =
   | enter(Desk, Command)
   | page_room(Desk, Pager, Hold?)
   | cancel(Desk, Age)
   | move(Desk, Age, NewTime)
   | list(Desk, digit: Age?)
+  | edit_roster(RosterFile)
+  | reload(Desk, after_writing: Shift?)
   | pass_an_hour
   | crash
   | jam_or_mend  // Pages only build up in a line while its outbox can't be written.
@@ -38,11 +59,13 @@ data Entries {
   bar: Bar = :open,
 }
 
-data Sent { send: Int, pager: Pager, message: Text, due: Moment }
+data Sent { send: Int, pager: Pager, attendant: Text, message: Text, due: Moment }
 
 data Model {
   now: Moment,  // as of the step that's being taken, in whole seconds
   is_jammed: Bool = false,
+  file: RosterFile = RosterFile {},
+  shift: Shift = :morning,
   desks: Map<Desk, Entries> = Map(),
   ids: List<Text> = [],  // from the server's replies. A send's number is its position here.
   held: List<Sent> = [],
@@ -77,9 +100,10 @@ fn Entries.hold(edit self, until: Moment) -> Text {
 
 fn Model.enter(edit self, desk: Desk, command: Command, message: Str) -> Text {
   repeated = @repeated_hold(desk)
+  roster = @shift.attendants()
   edit entries = @desks.get_or_insert(desk, Entries {})
   match command {
-    :page(:stranger) => return "550"
+    :page(pager) if not roster.has(pager) => return "550"
     :page(pager) => _ = entries.pagers.add(pager)
     :message if entries.message is not none => return "503"
     :message => entries.message = message
@@ -94,9 +118,14 @@ fn Model.enter(edit self, desk: Desk, command: Command, message: Str) -> Text {
       Entries { pagers, message: entered, hold_until, bar } = replace(edit entries, Entries {})
       text = entered else return "503"
       if pagers.is_empty() or bar is not :open { return "503" }
+      due = hold_until else @now
+      var pages = List<Sent>()
       for pager in pagers {
-        @held.push(Sent { send: @ids.size, pager, message: text, due: hold_until else @now })
+        attendant = roster.get(pager) else return "550"
+        pages.push(Sent { send: @ids.size, pager, attendant, message: text, due })
       }
+
+      @held += pages.sorted_by(sent => sent.pager.name)
     }
   }
 
@@ -114,7 +143,9 @@ fn Model.hold_of(self, send: Int) -> Moment? { @held.first_where(sent => sent.se
 fn Model.list(self, text: Str) -> List<Text> {
   found = @held.filter(sent => sent.message.contains(text)).sorted_by(sent => sent.due)
   var lines = found.map(sent => {
-    pagers = found.filter(other => other.send == sent.send).map(other => "{other.pager.name}")
+    pagers = found
+      .filter(other => other.send == sent.send)
+      .map(other => ("{other.pager.name}", other.attendant))
     "{@id_of(sent.send)} {sent.message} {sent.due} {pagers.sorted()}"
   })
 
@@ -126,7 +157,7 @@ data Listed is json.Json { send: Text, message: Text, held_until: Moment, pagers
 
 fn summary(line: Str) -> Text {
   entry = json.decode<Listed>(line.strip_prefix("214 ") else return line)
-  "{entry.send} {entry.message} {entry.held_until} {entry.pagers.keys()}"
+  "{entry.send} {entry.message} {entry.held_until} {entry.pagers.map((pager, attendant) => (pager, attendant))}"
 }
 
 // Does what the server should have done by now. The sort keeps ties in the order they were sent.
@@ -138,13 +169,18 @@ fn Model.catch_up(edit self) {
   if not @is_jammed { @delivered += replace(edit @in_line, []) }
 }
 
-fn Model.outbox(self, pager: Pager) -> List<Text> {
-  @delivered.filter(sent => sent.pager == pager).map(sent => sent.message)
+fn Model.outbox(self, attendant: Str) -> List<Text> {
+  @delivered
+    .filter(sent => sent.attendant == attendant)
+    .map(sent => "{sent.pager.name} {sent.message}")
 }
 
-fn real_outbox(pager: Pager) -> List<Text> {
-  lines = (read_file("outbox/{pager.name}.jsonl") else "").lines()
-  lines.map(line => json.parse(line).at("message").text())
+fn real_outbox(attendant: Str) -> List<Text> {
+  lines = (read_file("outbox/{attendant}.jsonl") else "").lines()
+  lines.map(line => {
+    entry = json.parse(line)
+    "{entry.at("pager").text()} {entry.at("message").text()}"
+  })
 }
 
 // Returns the lines of the reply, without any greeting.
@@ -186,6 +222,22 @@ fn amend_in_both(edit model: Model, desk: Desk, age: Age, until: Moment?) {
   })
 }
 
+fn write_roster(edit model: Model, file: RosterFile) {
+  write_file("roster.txt", file.contents())
+  model.file = file
+}
+
+fn reload_in_both(edit model: Model, desk: Desk) {
+  [reply] = ask(edit model, desk, "RELO") else panic("a command gets one line")
+  count = model.file.shift.attendants().size
+  if model.file.ends_badly {
+    expect reply.starts_with("554 ") and reply.contains("line {count + 1}")
+  } else {
+    expect reply == "250 {count} pagers"
+    model.shift = model.file.shift
+  }
+}
+
 fn hang_up_all(edit model: Model) {
   for desk, _ in model.desks { close(desk.name) }
   model.desks.clear()
@@ -213,6 +265,11 @@ fn take_step(edit model: Model, step: Step, message: Str) {
       text = digit.map(it => "{it + 6}") else ""
       expect ask(edit model, desk, "LIST {text}").map(line => summary(line)) == model.list(text)
     }
+    :edit_roster(file) => write_roster(edit model, file)
+    :reload(desk, after_writing) => {
+      if after_writing is some(shift) { write_roster(edit model, RosterFile { shift }) }
+      reload_in_both(edit model, desk)
+    }
     :pass_an_hour => {
       hang_up_all(edit model)
       wait(1h, jumps: 2)
@@ -220,6 +277,10 @@ fn take_step(edit model: Model, step: Step, message: Str) {
     :crash => {
       kill()
       hang_up_all(edit model)
+
+      // It can't start on a bad one.
+      write_roster(edit model, RosterFile { shift: model.file.shift })
+      model.shift = model.file.shift
       start([])
     }
     :jam_or_mend => {
@@ -247,7 +308,7 @@ fn compare_with_model(steps: [Step]) {
       take_step(edit model, step, "Room {99 - number}")
       wait(100ms)
       model.catch_up()
-      for pager in Pager.all { expect real_outbox(pager) == model.outbox(pager) }
+      for pager in Pager.all { expect real_outbox(pager.name) == model.outbox(pager.name) }
     }
   })
 }
@@ -285,6 +346,21 @@ test "they agree on a send after any three holds, and on the next room's" {
   compare_with_model(
     steps + [:page_room(:front, :maria, none), :page_room(:front, :jo, none), :pass_an_hour]
   )
+}
+
+test "they agree when the shift changes twice as a send is entered, and again while it's held" {
+  set_time_limit(120s)
+  compare_with_model([
+    :enter(:front, :page(:jo)),
+    :reload(:back, each(Shift.all)),
+    :enter(:front, :page(:stranger)),
+    :edit_roster(RosterFile { shift: each(Shift.all), ends_badly: each(true, false) }),
+    :reload(:front, none),
+    :page_room(:front, :maria, :one_hour),
+    :reload(:back, :night),
+    :list(:back, none),
+    :pass_an_hour,
+  ])
 }
 
 test "a released page goes behind the pages that are in line, and ahead of later ones" {

@@ -18,6 +18,8 @@ fn InUse.replace(edit self, take next: Frozen<Roster>) { @current = next }
 // an older roster.
 pub shared port Reloads = Semaphore
 
+pub fn one_at_a_time() -> Semaphore { Semaphore(1) }
+
 pub fn read_roster(file: Path) -> Roster { roster.parse(io.read_text(file)) }
 
 // Returns the number of pagers, once every connection has the new roster.
