@@ -1,5 +1,5 @@
 #!/usr/bin/env python3
-"""Tries LIST, CANC and MOVE on 100,000 held pages, in the memory that README.md asks for."""
+"""Tries LIST, CANC, MOVE and RELO on 100,000 held pages, in the memory that README.md asks for."""
 import json
 import os
 import socket
@@ -81,13 +81,39 @@ def check_due_page(message):
     wait_for("maria", message, 2)
 
 
+def replace_roster(lines):
+    Path("next.txt").write_text("\n".join(lines))
+    os.rename("next.txt", "roster.txt")
+
+
+def check_reload_is_refused(desk):
+    desk.write("RELO")
+    assert desk.read()[1].startswith("554")
+    desk.ask("PAGE 101")
+    desk.ask("RESE")
+
+
 roster = ["101 maria"] + [f"{pager} {attendant}" for pager, attendant in ATTENDANTS.items()]
-Path("roster.txt").write_text("\n".join(roster))
+replace_roster(roster)
 
 with server("largest"):
     desk = Desk()
     ids = [desk.hold(ATTENDANTS, LONGEST_MESSAGE) for _ in range(100)]
     assert desk.send(ATTENDANTS, LONGEST_MESSAGE, FAR_FUTURE).startswith("554")
+
+    # A large roster comes and goes, though holds have filled their part of the queue.
+    replace_roster(f"{i} li" for i in range(100_000))
+    assert desk.ask("RELO") == ([], "250 100000 pagers")
+    assert Desk().send(["101"], "Room 10").startswith("250")
+    wait_for("li", "Room 10", 2)
+    os.truncate("roster.txt", 600 << 20)  # This is more than the server's memory, and takes no disk.
+    check_reload_is_refused(desk)
+    os.remove("roster.txt")
+    os.mkfifo("roster.txt")
+    check_reload_is_refused(desk)
+    replace_roster(roster)
+    assert desk.ask("RELO") == ([], "250 1001 pagers")
+
     entries, last = desk.ask("LIST")
     assert [entry["send"] for entry in entries] == ids and last == "250 100 waiting"
     assert all(entry["pagers"] == ATTENDANTS for entry in entries)

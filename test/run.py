@@ -123,13 +123,17 @@ try:
         for path in [folder, *folder.rglob("*")]:
             assert stat.S_IMODE(path.stat().st_mode) == (0o700 if path.is_dir() else 0o600), path
 
-    # Holds that take all the memory that they can leave room for the largest send that's due.
+    # Holds that take all the memory that they can leave room for a RELO, and for the largest send
+    # that's due.
     for memory in ["48M", "64M", "128M"]:
         server = start(STET_MEMORY=memory)
         for pagers in [LEES_PAGERS, ["102"]]:
             while (code := try_send(pagers, LONGEST_MESSAGE, time.time() + 86_400)) == "250":
                 pass
             assert code == "554", code
+        with socket.create_connection(("127.0.0.1", PORT), timeout=30) as client:
+            client.sendall(b"RELO\r\nQUIT\r\n")
+            assert list(client.makefile())[1] == f"250 {len(roster)} pagers\n"
         count = len(outbox("sam"))
         send(PAGERS, LONGEST_MESSAGE)
         wait_for("sam", count + len(PAGERS))
