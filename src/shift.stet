@@ -24,6 +24,17 @@ pub fn read_roster(file: Path) -> Roster { roster.parse(io.read_text(file)) }
 
 // Returns the number of pagers, once every connection has the new roster.
 pub fn reload(file: Path) -> Size {
+  // The roster is replaced exactly when this succeeds, by the whole of the one that it read.
+  claim before read_roster(given) { given == file }
+  claim Shift.replace.calls.size == if succeeds { 1 } else { 0 }
+  claim before Shift.replace(next) {
+    any read_roster(_) returned found { identical(found, next.value) }
+  }
+
+  claim if succeeds {
+    any read_roster(_) returned found { result == found.attendants.size }
+  }
+
   semaphore.with_permit(Reloads, () => {
     // Startup has emptied a pipe, so reading it again would find no pagers, or wait for ever.
     if io.stat(file)?.kind == :pipe { fail io.error(file, :not_file) }

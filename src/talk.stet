@@ -48,6 +48,17 @@ pub fn handle_connection(edit connection: listener.Connection, hotel: Hotel) {
     last listener.Connection.read_line returned line and line == given
   }
 
+  // Each line goes by the roster that's in use once it has arrived.
+  claim before Shift.roster() {
+    listener.Connection.read_line.calls.size == Shift.roster.calls.size + 1
+  }
+
+  claim before respond(_, _, roster, _) {
+    listener.Connection.read_line.calls.size == Shift.roster.calls.size
+      and last Shift.roster returned in_use
+      and identical(in_use.value, roster)
+  }
+
   var draft = Draft()
   connection.send("220 SNPP gateway ready\r\n")
   loop {
@@ -101,7 +112,8 @@ fn respond(edit draft: Draft, hotel: Hotel, roster: Roster, line: [u8]) -> Reply
 
   claim if protocol.parse failed { fails and draft == old draft }
 
-  // SEND sends what was entered, once, if it's complete and isn't barred. Nothing else sends.
+  // SEND sends what was entered, once, if it's complete, isn't barred and has no pager that's off
+  // the roster. Nothing else sends.
   claim before send(order) {
     protocol.parse returned :send and order.is_from(old draft, roster)
   }
@@ -128,6 +140,17 @@ fn respond(edit draft: Draft, hotel: Hotel, roster: Roster, line: [u8]) -> Reply
   claim every amend(_, _) returned reply { succeeds and result == reply }
   claim after protocol.parse(_, _) returned :amend(_, _) { amend called }
   claim if amend failed { fails }
+
+  // RELO reloads from the hotel's file, once, and gets the reply for that. Nothing else reloads.
+  claim before reload(file) {
+    protocol.parse returned :reload and file == hotel.roster_file
+  }
+
+  claim reload.calls.size <= 1
+  claim every reload(_) returned reply { succeeds and result == reply }
+  claim after protocol.parse(_, _) returned :reload {
+    reload called and Database.change never called
+  }
 
   // Whatever becomes of a SEND or a RESE, the next room's page inherits nothing.
   claim if protocol.parse returned :send | :reset { draft.is_empty() }
@@ -263,6 +286,15 @@ fn save_amendment(send_id: Str, amendment: Amendment) {
 }
 
 fn reload(file: Path) -> Reply {
+  // The reply is 250 if the roster was replaced, and otherwise 554. Both leave the connection open.
+  claim before shift.reload(given) { given == file }
+  claim shift.reload.calls.size == 1
+  claim every shift.reload(_) returned pagers { result == :carry_on("250 {pagers} pagers") }
+  claim if shift.reload failed { result is :carry_on(text) and text.starts_with("554") }
+
+  // A desk that isn't told 250 has changed nobody's roster.
+  claim if not result.is_250() { Shift.replace never called }
+
   count = shift.reload(file) catch e {
     Log.line("can't reload the roster: {e}")
     return match e {
