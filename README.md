@@ -3,7 +3,7 @@
 A TCP server that takes room-cleaning pages from a hotel's front desk system, over the Simple Network
 Paging Protocol (RFC 1861), and queues them on disk.
 Each page is appended to its attendant's outbox when it's due. Three commands beyond the RFC's find,
-move and cancel a send that's being held.
+move and cancel a send that's being held, and a fourth reloads the roster.
 
 ## Running it
 
@@ -19,7 +19,7 @@ Then, in another bash:
     cat outbox/maria.jsonl
 
 - **The roster** has a pager's ID and its attendant's name on each line. Names use a-z, 0-9, `_` and
-  `-`. Blank lines and lines that start with `#` are skipped. It's read at startup.
+  `-`. Blank lines and lines that start with `#` are skipped. It's read at startup and at RELO.
 - **An outbox** is NAME.jsonl, with a line of JSON for each page. Its fields are `send` (an id that
   the pages of one send share), `pager`, `message`, `sent_at`, and `held_until` if there was a hold.
   Nothing else may write to an outbox, but it may be moved. A retry can shrink the file for a moment,
@@ -35,11 +35,12 @@ Then, in another bash:
 | `PAGE id` | Adds a recipient | 250, 550 if it isn't on the roster, 552 after 1,000 recipients |
 | `MESS text` | Gives the message, of up to 1,024 bytes of UTF-8 | 250, 503 if there is one, 550 if it's invalid |
 | `HOLD YYMMDDHHMMSS [+/-HHMM]` | Holds all of this send's pages until then. Without an offset from GMT, the time is in the server's zone (`TZ`) | 250, 503 if there is a different one, 550 if it's invalid |
-| `SEND` | Queues the pages and starts again | `250 Message queued ID` once they're on disk, 503 without a recipient or a message or after a refused HOLD, 554 if they can't be queued |
+| `SEND` | Queues the pages and starts again | `250 Message queued ID` once they're on disk, 503 without a recipient or a message or after a refused HOLD, 550 if a pager has left the roster, 554 if they can't be queued |
 | `RESE` | Starts again | 250 |
 | `LIST [text]` | Shows the first 100 waiting sends, or those whose message contains the text, by hold time and then as sent | A 214 line for each, then `250 N waiting` with the number that match. 550 if the text isn't UTF-8 |
 | `CANC ID` | Withdraws all of a waiting send's pages | 250 once that's on disk, 550 if the ID is invalid or the send isn't waiting, 554 if it can't be saved |
 | `MOVE ID time` | Gives all of a waiting send's pages a new hold time, written as for HOLD. One in the past ends the hold | As for CANC, and 550 if the time is invalid |
+| `RELO` | Reads the roster file again, for every connection | `250 N pagers`, or 554 if the file can't be read or has a bad line, which it gives as `line N` |
 | `HELP` | Lists the commands | 214 lines, then 250 |
 | `QUIT` | Closes the connection | 221 |
 
@@ -52,9 +53,26 @@ while its hold time is still to come, it isn't canceled, and none of its pages h
 LIST shows each as `214 ` and then a JSON object, with `send`, `message`, `sent_at`, `held_until`, and
 `pagers`, which gives each pager's attendant. If SEND, CANC or MOVE gets 421, it may have been saved.
 
+## A change of shift
+Rename the new roster over the old one, so that it's never read half written, and then send RELO:
+
+    printf '5551001 li\n5551003 sam\n5551004 sam\n' > evening.txt
+    mv evening.txt roster.txt
+    exec 3<> /dev/tcp/127.0.0.1/4444
+    printf '%s\r\n' RELO QUIT >&3
+    cat <&3
+
+The reply is `250 3 pagers`, the log says `reloaded the roster: 3 pagers`, and no desk is cut off.
+From then on a SEND to 5551001 goes to Li, even if its PAGE came before the reload. Pages that were
+already queued for Maria and Jo still go to them. A desk that had entered 5551002, which has left the
+roster, gets 550 at SEND. That pages nobody, and the desk has to enter the send again.
+
+After a 554 the old roster is still in use, and the log has `can't reload the roster:` and the reason.
+Mend the file soon, since the server can't start on a bad one.
+
 ## What's proved
 **From a command to the queue**
-- A pager is accepted exactly when it's on the roster as loaded and the send has room for it.
+- A pager is accepted exactly when it's on the roster in use and the send has room for it.
 - An accepted PAGE, MESS or HOLD enters just what it gave, and a refused command other than HOLD or
   SEND changes nothing. After any SEND or RESE, the connection has no recipients, message, hold time
   or bar.
@@ -62,10 +80,12 @@ LIST shows each as `214 ` and then a JSON object, with `send`, `message`, `sent_
   HOLD bars the send, and a barred SEND is refused and queues nothing. Only SEND, RESE or a send's
   first accepted HOLD lifts the bar, and no other command sets it.
 - A 250 to SEND means that one page has been saved for each accepted pager and for no other, with the
-  message and hold time that were entered, and that the other pages were left alone. The reply gives
-  the id that they were saved under. No other command queues anything.
+  message and hold time that were entered and the attendant that the roster gave it at SEND, and that
+  the other pages were left alone. The reply gives the id that they were saved under. No other command
+  queues anything, and nor does a SEND with a pager that's off the roster.
 - SEND is only refused if nothing was queued. The queue has 200,000 places, and holds can't take the
-  last 100,000. A send that fits is refused only if memory is short or the store fails.
+  last 100,000. A send that fits, is complete, isn't barred and has all its pagers on the roster is
+  refused only if memory is short or the store fails.
 
 **Finding, moving and canceling**
 - A 250 to CANC means that a change has been saved which removed every page of that send, and no
@@ -80,6 +100,16 @@ LIST shows each as `214 ` and then a JSON object, with `send`, `message`, `sent_
 - LIST saves nothing, and finds only sends that are waiting, and 100 at most. That it finds all that
   match the text, and their order, count and JSON, are only tested.
 - None of the three touches the connection's recipients, message, hold time or bar.
+
+**Reloading the roster**
+- Each command goes by the shared roster as it's fetched after that command's line has arrived.
+- A 250 to RELO means that the shared roster has been replaced, once, by the whole of one that this
+  RELO read from the file, and the reply gives its size. Any other reply is 554, with nothing replaced.
+- RELO saves nothing to the queue, and doesn't touch the connection's recipients, message, hold time
+  or bar.
+
+That a fetch returns the latest replacement, that overlapping RELOs never bring back an older roster,
+and what a 554 and the log say, are only tested.
 
 These start from a command that has been parsed. Parsing commands, times and the roster is only
 tested. So is the loop that keeps a connection's entries from one line to the next and writes each
@@ -111,9 +141,10 @@ is only tested. One that's stopped by a panic or for lack of memory gets only th
 with no name.
 
 All of these rely on the library's store, jobs and files. The limits in package.stet keep other
-modules from changing the queue except through the proved functions, and let only src/outbox.stet and
-src/main.stet use files. Nothing stops a new function in src/state.stet from removing a line's first
-page unwritten, or from moving or removing a whole held send.
+modules from changing the queue except through the proved functions, let only src/shift.stet replace
+the roster, and let only it, src/outbox.stet and src/main.stet use files. Nothing stops a new function
+in src/state.stet from removing a line's first page unwritten, or from moving or removing a whole held
+send.
 
 ## What's checked at run time
 These are checked on every change to a page, and a change that breaks one isn't saved. The prover
@@ -131,6 +162,8 @@ can't see into the library's jobs and ids, which the first three depend on.
 - That a MOVE to the past puts its pages in line at once.
 - That LIST, CANC and MOVE answer within two seconds with 100,000 pages held, and that a list which
   isn't read holds up no page. Dozens of LISTs at the same instant share one core, and take longer.
+- That RELO works once holds have filled their part of the queue or of memory, and refuses a pipe or a
+  file that's too large for memory.
 - That holds leave memory for pages that are due. The check comes before the save, so many large held
   sends at the same instant can overshoot it.
 - An outbox that's moved away or locked, the privacy of the server's files, the limits on a line's
