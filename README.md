@@ -71,6 +71,8 @@ After a 554 the old roster is still in use, and the log has `can't reload the ro
 Mend the file soon, since the server can't start on a bad one.
 
 ## What's proved
+No proof says that a command gets a reply. If memory runs out, its connection may just be closed.
+
 **From a command to the queue**
 - A pager is accepted exactly when it's on the roster in use and the send has room for it.
 - An accepted PAGE, MESS or HOLD enters just what it gave, and a refused command other than HOLD or
@@ -83,48 +85,54 @@ Mend the file soon, since the server can't start on a bad one.
   message and hold time that were entered and the attendant that the roster gave it at SEND, and that
   the other pages were left alone. The reply gives the id that they were saved under. No other command
   queues anything, and nor does a SEND with a pager that's off the roster.
-- SEND is only refused if nothing was queued. The queue has 200,000 places, and holds can't take the
-  last 100,000. A send that fits, is complete, isn't barred and has all its pagers on the roster is
-  refused only if memory is short or the store fails.
+- SEND is only refused if nothing was queued. A send fits if it leaves at most 200,000 pages in the
+  queue, or 100,000 if it's held, counting both due and held pages. One that fits, is complete, isn't
+  barred and has all its pagers on the roster is refused only if memory is short or the store fails.
 
 **Finding, moving and canceling**
+
+A page that's due waits *in line* for its attendant's outbox. *Releasing* a held page puts it in line.
 - A 250 to CANC means that a change has been saved which removed every page of that send, and no
   other. None of them was in line, and the send wasn't on record as partly delivered.
 - A 250 to MOVE means that a change has been saved which gave every page of that send the new time,
-  with its first try then, and put none in line unless that time had come. Nothing else about them
+  set its release for then, and put none in line unless that time had come. Nothing else about them
   changed, and nor did any other page.
-- Both are accepted exactly when the send is waiting, unless the store fails, and are only refused if
-  nothing was saved.
+- Both are accepted exactly when the send is waiting, unless memory is short or the store fails, and
+  are only refused if nothing was saved.
 - Finishing a delivery leaves the rest of its send not waiting, whatever the clock says. That it stays
   so afterward is only tested.
-- LIST saves nothing, and finds only sends that are waiting, and 100 at most. That it finds all that
-  match the text, and their order, count and JSON, are only tested.
+- LIST saves nothing, and its search finds only sends that are waiting, and 100 at most. It's only
+  tested that it searches the queue as it is now, finds just the sends that match the text, and gets
+  their order, count and JSON right.
 - None of the three touches the connection's recipients, message, hold time or bar.
 
 **Reloading the roster**
-- Each command goes by the shared roster as it's fetched after that command's line has arrived.
-- A 250 to RELO means that the shared roster has been replaced, once, by the whole of one that this
-  RELO read from the file, and the reply gives its size. Any other reply is 554, with nothing replaced.
+- Each command looks up the roster afresh once it has arrived, so no connection keeps an old copy.
+- A 250 to RELO means that the roster in use has been replaced by the one that this RELO read, and the
+  reply gives its number of pagers. Any other reply is 554, with nothing replaced.
 - RELO saves nothing to the queue, and doesn't touch the connection's recipients, message, hold time
   or bar.
 
-That a fetch returns the latest replacement, that overlapping RELOs never bring back an older roster,
-and what a 554 and the log say, are only tested.
+So the rule that no PAGE or SEND goes by an older roster after a 250 is only partly proved. It's only
+tested that a lookup gets the newest roster, and that overlapping RELOs never bring back an older one.
+It's also only tested that RELO accepts a good file and refuses a bad one, and what a 554 and the log
+say.
 
-These start from a command that has been parsed. Parsing commands, times and the roster is only
-tested. So is the loop that keeps a connection's entries from one line to the next and writes each
-reply, though it's proved never to turn another reply into a 250.
+The proofs so far start from a command that has been parsed. Parsing commands and times is only
+tested, and so is reading the roster's pagers and attendants from its file. So is the loop that keeps
+a connection's entries from one line to the next and writes each reply, though it's proved never to
+turn another reply into a 250.
 
 **In the queue**
 - A held page never joins its attendant's line for delivery before its time, by the server's clock,
   and is only dropped along with the whole of its send. Its attendant, message and `sent_at` never
   change, and nor does its hold time once it's in line. A page that's due when it's sent joins the
   line at once.
-- A new held page's first try is set for its hold time. A release either puts the page that was
-  noticed in line or puts its next try off by one second. It may put other held pages in line, and
-  changes nothing else about any page. That the index of tries follows these times is only tested.
+- A new held page's release is set for its hold time. Each try at releasing a page either puts it in
+  line or sets the next try for one second later. It may put other held pages in line, and changes
+  nothing else about any page. That the tries happen at those times is only tested.
 - The search for an attendant's next page never picks a held one. If any is in line, it finds the one
-  with the earliest turn.
+  that's at the front.
 - No change to the store can remove a page from a line unless it's first. Sending, moving and
   releasing remove none, and finishing a delivery removes just the page that has been written.
 
@@ -150,7 +158,7 @@ send.
 These are checked on every change to a page, and a change that breaks one isn't saved. The prover
 can't see into the library's jobs and ids, which the first three depend on.
 - An attendant has exactly one delivery job if they have a page in line, and otherwise none.
-- A page joins its line at the back, so that the order of turns is the order of sends and releases.
+- A page joins its line at the back, so that a line is in the order of its sends and releases.
 - A held page isn't released while one of that attendant's earlier holds is still held.
 - A hold time only changes for all of a send's queued pages together.
 
