@@ -21,9 +21,14 @@ stays in use, and nothing is lost.
 - **Whatever is joined to a command's first four letters is dropped.** `MESS:Room 4`, or `MESS` and
   then a no-break space and `Room 412`, gets 250, though "Room" is read as part of the command.
   `RELOother.txt` reloads the usual file.
-- **One MOVE can fail when memory is full.** With `STET_MEMORY=64M`, three held sends of 1,000 pages,
-  and stuck outboxes that had filled the rest, the first MOVE had its connection reset, with no reply.
-  README.md asks for 512 MB, where it worked, but warns only of "many large sends in a burst".
+- **One MOVE can fail when memory is full.** With `STET_MEMORY=64M`, hold three sends of 1,000 pages
+  with 1,024-byte messages, and send due pages to stuck outboxes until 554. Then RELO, LIST and a MOVE
+  of one held send. The connection was reset with no reply, six times of six. The server stayed up, and
+  the send kept its old time. A MOVE without the RELO and LIST worked, as did all three in the 512 MB
+  that README.md asks for, but it warns only of "many large sends in a burst".
+- **A queue file that something else cuts short loses accepted pages.** With half of data/state.1's
+  records cut off, the server started with 1 of 20 held sends, and only logged that it had removed an
+  incomplete line. That's the store's recovery. With the file emptied, it refused to start.
 - **Stuck outboxes can stop everyone's pages,** as NOTES.md says. Once they had filled the queue, a due
   page for an attendant whose outbox was fine got 554.
 
@@ -34,3 +39,7 @@ stays in use, and nothing is lost.
 - 100,000 holds that end within two seconds, for 1, 20 and 1,000 attendants, once with the server down
   at the time. The outbox that was checked was in order, and a due page took 0.6 s at most.
 - RELO, LIST, MOVE and CANC with 200,000 pages queued in 512 MB, and a kill and restart then.
+- Six desks sending and four reloading at once, through 199 rosters and six kills or shutdowns. Once the
+  queue had drained, each of 71,775 accepted pages had arrived once, and none went by an older roster.
+- A second server on the same data, the data folder removed in use (421), one folder for both data and
+  outboxes, an outbox that's a pipe or a link to another, and 800 open connections.
