@@ -43,3 +43,48 @@ stays in use, and nothing is lost.
   queue had drained, each of 71,775 accepted pages had arrived once, and none went by an older roster.
 - A second server on the same data, the data folder removed in use (421), one folder for both data and
   outboxes, an outbox that's a pipe or a link to another, and 800 open connections.
+
+## 2027-01-06, at 58df0a9 (a second look: clocks, full disks, memory and upgrades)
+
+### Bugs
+**1. One attendant's holds can keep another's accepted page from going out at its time.** It takes a
+stuck outbox, and less memory than the 512 MB that a full queue needs. The page is late, and not lost.
+- Input: `STET_MEMORY=256M`, a roster of `1 maria` and 1,000 pagers for sam, and a folder at
+  outbox/sam.jsonl. T is 40 s ahead. Send Maria `Room 412`, held until T + 10 s. Make 99 sends of 1,024
+  bytes to all of Sam's pagers, held until T, and then more with no hold until 554 (61 are accepted).
+- Right answer: Maria gets Room 412 at T + 10 s. It was accepted first, and her outbox is fine. SPEC.md
+  says that a held page never blocks one that's due. README.md says that with less memory the server
+  "takes fewer pages", and nothing says that those it has taken may stop going out.
+- What it did: she had nothing three minutes after its time, four times of four. LIST didn't show the
+  send, and CANC and MOVE got 550. The log never named her, and said `held is stuck at row alias:…`
+  and `memory is full, so nothing was saved`. A restart delivered it at once.
+- In 64 MB, with 64-character pager IDs and holds until 554, it was stuck three times of three, until
+  the other outboxes were mended two minutes later. It was on time in 512 MB, in 256 MB with only 20
+  held sends, and in 64 MB with short IDs or with no stuck outbox.
+
+### For the owner to decide
+- **A restart in too little memory looks healthy, and delivers nothing.** With 29 held sends like
+  Sam's above, and good outboxes, the server said `listening` in 40 MB, and had delivered no page three
+  minutes after their time. A CANC, which would free memory, reset the connection. In 32 MB it said
+  `listening`, and greeted nobody. The log shows the failures, and a restart with more memory cured it.
+- **Only a line that's read as a HOLD can bar a send.** `HOL 990101120000 +0000` gets 500, and a SEND
+  that's pipelined after it pages at once.
+- **A hold may be any distance in the past.** `HOLD 070127120000`, which is tomorrow noon with the day
+  first, is read as 2007. It gets `250 Delayed messaging selected`, and the page goes out at once.
+- **Very many locked outboxes do delay others.** With 1,000 locked, a due page for someone else took
+  up to 5 s with 1,024 file descriptors, and up to 15 s in 64 MB. With 100 locked, it took 2 s at most.
+- **If `--outbox` is a link and its folder is moved away, no new folder is made,** though NOTES.md says
+  that the folder may be moved. The page is accepted, and each try logs `no such file or folder`.
+
+### Tried, and found right
+- In simulation, the clock set back by 30 s to ten years, or forward by an hour or ten years, and then
+  put right, with a stuck outbox and holds, and with and without a power failure at each step.
+- In simulation, a disk that's full or failing for four minutes as a hold ends. With a real limit on
+  file size, SEND, CANC and MOVE got 554 and a torn outbox line was mended. No page was lost or repeated.
+- Queues saved by 2129d3e and 0a51715 and killed, then listed, moved, canceled and delivered by this one.
+- Thirteen settings of TZ, with holds in winter, summer and 2099. One that it can't use stops startup.
+- A changed byte in the queue's file (it refuses to start), an outbox emptied in use, and the roster's
+  folder replaced before a RELO.
+- Desks that half close, or hang up without reading, every connection slot taken, and an unread log.
+- 56,916 rounds of two held sends, LIST, RELO, CANC and MOVE on one connection. Each moved page reached
+  the outbox that was checked once and in order, no canceled one did, and the server ended at 8 MB.
