@@ -1063,6 +1063,31 @@ test "desks that reload and send at once never go back to an older roster" {
   })
 }
 
+// ## A command's word
+
+test "a command with anything but letters in its word is refused, and does nothing" {
+  with_morning_shift(() => {
+    expect codes("desk", ["PAGE 5551001"]) == "250"
+    write_file("roster.txt", evening_roster)
+    expect codes("desk", ["MESS412 checked out", "MESS:Room 4", "MESS\u{a0}412 checked out"])
+      == "500 500 500"
+    expect codes("desk", ["PAGE5551002 5551001", "LIST412", "RELOother.txt"]) == "500 500 500"
+    expect codes("desk", ["message Room 412", "SEND:tomorrow", "QUIT!", "SEND"])
+      == "250 500 500 250"
+    expect outbox("maria") == ["5551001 Room 412"] and outbox("jo") == []
+  })
+}
+
+test "such a word bars the send if it begins with HOLD, and a line that gets 500 doesn't" {
+  with_morning_shift(() => {
+    hold = each("HOLD990101120000 +0000", "hold: 990101120000")
+    expect codes("desk", ["PAGE 5551001", "MESS Room 413", hold, "SEND"]) == "250 250 550 503"
+    expect outbox("maria") == [] and queued_count() == 0
+    expect codes("desk", ["PAGE 5551001", "MESS Room 413", "LEVE 1", "SEND"]) == "250 250 500 250"
+    expect outbox("maria") == ["5551001 Room 413"]
+  })
+}
+
 // ## Connections
 
 test "help lists the commands, and leaves what's been entered alone" {
