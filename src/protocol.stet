@@ -63,8 +63,18 @@ pub const help_lines: List<Text> = [
   "250 End of help information",
 ]
 
+// Whatever isn't a letter comes at or after the white space that ends the first word.
+pub spec fn starts_with_plain_word(line: [u8]) -> Bool {
+  words = line.trim()
+  every i in 0..words.size {
+    words[i].is_letter() or any j in 0..=i { words[j].is_space() }
+  }
+}
+
 // Only the first four letters of a command count, in either case, so PAGE and pager are the same.
 pub fn parse(line: [u8], local: Zone) -> Command fails Refusal {
+  claim if succeeds { starts_with_plain_word(line) or result == :hold(none) }
+
   (name, argument) = cut_word(line)
   match name.first_items(4).upper_ascii().utf8_lossy() {
     "PAGE" => :pager(parse_pager(argument) else fail Refusal.invalid_pager)

@@ -112,6 +112,9 @@ fn respond(edit draft: Draft, hotel: Hotel, roster: Roster, line: [u8]) -> Reply
 
   claim if protocol.parse failed { fails and draft == old draft }
 
+  // A line is refused unless its first word is all letters, so nothing else in it is ever ignored.
+  claim if succeeds { protocol.starts_with_plain_word(line) }
+
   // SEND sends what was entered, once, if it's complete, isn't barred and has no pager that's off
   // the roster. Nothing else sends.
   claim before send(order) {
