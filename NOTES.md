@@ -26,10 +26,14 @@
 13. Once my RELO gets 250, no later PAGE or SEND, on any connection, goes by an older roster.
 14. A refused RELO leaves the whole of the roster as it was.
 15. RELO changes no page that's already queued.
+16. If a command gets 250, nothing in its first word was ignored but letters.
 
 ## Other rules
-- Only the first four letters of a command count, in either case. SEND, RESE, RELO and QUIT get 500
-  if anything follows them, and do nothing.
+- A command's word runs to the first ASCII white space, which is a space, tab, CR or form feed. If
+  it's all ASCII letters, only the first four count, in either case. Any other word gets 500 and does
+  nothing, except that one which begins with HOLD, in either case, is a HOLD that's refused with 550.
+- SEND, RESE, RELO and QUIT get 500 if anything follows their word, and do nothing.
+- A line that gets 500 bars nothing, even if it was meant as a HOLD.
 - DATA and a PIN after a pager's ID belong to the second level, and are refused.
 - A pager's ID is up to 64 printable ASCII characters, and has to match the roster exactly.
 - A pager that's named twice in a send is accepted twice, and gets one page. An attendant with two

@@ -76,6 +76,11 @@ pub fn parse(line: [u8], local: Zone) -> Command fails Refusal {
   claim if succeeds { starts_with_plain_word(line) or result == :hold(none) }
 
   (name, argument) = cut_word(line)
+  if not name.all(byte => byte.is_letter()) {
+    if name.starts_with_no_case_ascii("HOLD") { return :hold(none) }
+    fail Refusal.unknown_command
+  }
+
   match name.first_items(4).upper_ascii().utf8_lossy() {
     "PAGE" => :pager(parse_pager(argument) else fail Refusal.invalid_pager)
     "MESS" => :message(parse_message(argument) else fail Refusal.invalid_message)
