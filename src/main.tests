@@ -997,6 +997,37 @@ test "a bad roster is refused by its line, which isn't quoted, and none of it is
   })
 }
 
+// RELO refuses this roster and keeps the morning's, and the server doesn't start on it.
+fn expect_bad_roster(contents: [u8], reason: Str) {
+  with_morning_shift(() => {
+    _ = exchange("desk", "")
+    write_file("roster.txt", contents)
+    since = checkpoint()
+    expect exchange("desk", "RELO\r\n") == "554 Roster not reloaded, {reason}\r\n"
+    expect since.log_lines().map(line => line.ends_with(reason)) == [true]
+    expect codes("desk", ["PAGE 5551001", "MESS Room 412", "SEND"]) == "250 250 250"
+    expect outbox("maria") == ["5551001 Room 412"]
+
+    send_sigterm()
+    outcome = run_command(arguments)
+    expect outcome.exit_code == 2 and outcome.stderr.contains(reason)
+  })
+}
+
+test "a roster whose lines end in CR alone is refused, though it starts with a comment" {
+  expect_bad_roster(
+    "# evening\r5551001 li\r5551002 jo\r",
+    "line 1: a line has to end in LF or CR LF, and have no CR inside it",
+  )
+}
+
+test "a roster whose lines end in CR LF is used" {
+  with_morning_shift(() => {
+    write_file("roster.txt", "# evening\r\n5551001 li\r\n5551002 jo\r\n")
+    expect exchange("desk", "RELO\r\n").ends_with("\r\n250 2 pagers\r\n")
+  })
+}
+
 table Unreadable | reason: Str {
   missing        | "no such file"
   folder         | "it's a folder"
