@@ -19,3 +19,66 @@ test "a bad line is refused by its number" {
 test "an attendant's name can't lead out of a folder, or differ from another only in case" {
   expect parse("101 {each("..", "a/b", "Maria")}") fails BadLine { problem: :bad_attendant, .. }
 }
+
+// ## Rosters that are put together from pieces
+
+table Piece | text: Str   | pager: Str | is_bad: Bool {
+  maria     | "101 maria" | "101"      | false
+  jo        | " 102\tjo " | "102"      | false
+  sam       | "103 sam"   | "103"      | false
+  comment   | " # Soirée" | ""         | false
+  blank     | " "         | ""         | false
+  half      | "104"       | ""         | true
+}
+
+table Ending | text: Str {
+  lf         | "\n"
+  cr_lf      | "\r\n"
+  lf_cr      | "\n\r"
+  cr         | "\r"
+}
+
+// This goes by what was written, and never looks at the file's bytes. A line is at fault if it has
+// a bad piece or a repeated pager, or if CR alone has joined two pieces that aren't blank.
+fn first_fault(pieces: [(Piece, Ending)]) -> Int? {
+  var number = 1, is_line_taken = false, listed = Set<Piece>()
+  for (piece, ending) in pieces {
+    if piece is not :blank {
+      if piece.is_bad or is_line_taken { return number }
+      if piece.pager != "" and not listed.add(piece) { return number }
+      is_line_taken = true
+    }
+
+    if ending is not :cr {
+      number += 1
+      is_line_taken = false
+    }
+  }
+
+  none
+}
+
+fn expect_whole_or_refused(pieces: [(Piece, Ending)]) {
+  file = each("", "\u{feff}") + pieces.map(((piece, ending)) => piece.text + ending.text).join("")
+  if first_fault(pieces) is some(number) {
+    _ = parse(file) catch bad {
+      expect bad.number == number
+      return
+    }
+
+    panic("a roster with a bad line was accepted")
+  }
+
+  pagers = pieces.map(((piece, _)) => Text(piece.pager)).filter(pager => pager != "")
+  expect parse(file).attendants.map((pager, _) => Text(pager)) == pagers
+}
+
+test "a roster is used with every pager that it lists, or refused by its first bad line" (
+  pieces: List<(Piece, Ending)>,
+) {
+  expect_whole_or_refused(pieces)
+}
+
+test "so is every roster of two pieces" {
+  expect_whole_or_refused(List.filled_by(2, _ => (each(Piece.all), each(Ending.all))))
+}
