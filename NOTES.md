@@ -27,6 +27,8 @@
 14. A refused RELO leaves the whole of the roster as it was.
 15. RELO changes no page that's already queued.
 16. If a command gets 250, nothing in its first word was ignored but letters.
+17. A roster is either used with every pager that it lists, or refused. If a line is at fault, I'm
+    told which.
 
 ## Other rules
 - A command's word runs to the first ASCII white space, which is a space, tab, CR or form feed. If
@@ -104,4 +106,6 @@
   write or before the retry. That's accepted, and a reader drops the repeat.
 - A line of over 4,096 bytes, or one that takes over 30 seconds to arrive, gets 421 and closes the
   connection. A client that speaks HTTP or TLS is cut off after the greeting.
+- A roster's lines end at LF. One that still has a CR in it, once the ASCII white space around it is
+  dropped, is a bad line, even if it's a comment.
 - A bad roster stops the server from starting, with exit code 2 and the line's number.

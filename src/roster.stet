@@ -18,6 +18,7 @@ pub fn Roster.find(self, pager: PagerId) -> Recipient? {
 }
 
 table Problem    | text: Literal {
+  stray_cr       | "a line has to end in LF or CR LF, and have no CR inside it"
   wrong_shape    | "expected a pager ID and then an attendant's name"
   bad_pager      | "a pager ID is up to 64 printable ASCII characters"
   bad_attendant  | "an attendant's name is up to 64 of a-z, 0-9, _ and -"
@@ -35,7 +36,6 @@ pub BadLine is Shown {
 pub fn parse(text: Str) -> Roster fails BadLine {
   var attendants = Map<PagerId, Attendant>()
   for index, line in text.trim_prefix("\u{feff}").lines() {
-    if line.is_blank() or line.trim_start().starts_with("#") { continue }
     add_line(edit attendants, line) catch problem { fail BadLine { number: index + 1, problem } }
   }
 
@@ -43,6 +43,10 @@ pub fn parse(text: Str) -> Roster fails BadLine {
 }
 
 fn add_line(edit attendants: Map<PagerId, Attendant>, line: Str) fails Problem {
+  // If lines end in CR alone, a comment would hide all of those after it.
+  if line.trim().has('\r') { fail Problem.stray_cr }
+  if line.is_blank() or line.trim_start().starts_with("#") { return }
+
   [id, name] = line.words().list() else fail Problem.wrong_shape
   pager = PagerId.of(id) else fail Problem.bad_pager
   if attendants.has(pager) { fail Problem.repeated_pager }
