@@ -1028,6 +1028,22 @@ test "a roster whose lines end in CR LF is used" {
   })
 }
 
+test "a line that isn't UTF-8 is refused by its number, unless an earlier line is bad" {
+  jose = concat(["5551002 jos", [0xe9], "\n"])
+  expect_bad_roster(concat(["5551001 li\n", jose]), "line 2: this line isn't UTF-8")
+  expect_bad_roster(
+    concat(["oops\n", jose]),
+    "line 1: expected a pager ID and then an attendant's name",
+  )
+}
+
+test "a comment in the roster needn't be UTF-8" {
+  with_morning_shift(() => {
+    write_file("roster.txt", concat(["# soir", [0xe9], "e\n5551001 li\n"]))
+    expect exchange("desk", "RELO\r\n").ends_with("\r\n250 1 pagers\r\n")
+  })
+}
+
 table Unreadable | reason: Str {
   missing        | "no such file"
   folder         | "it's a folder"
