@@ -1,9 +1,22 @@
+import system { FakeDisk }
+import ./shift
+
+with Fs, Disk, FileInfo, FileControl = FakeDisk.new()
+
 test "a roster may have comments, blank lines, and two pagers for one attendant" {
   roster = parse("\u{feff}# Floor 1\r\n101 maria\r\n\r\n  102\tjo_2 \n103 maria")
   expect roster.attendants.size == 3
   expect roster.find("102") == Recipient { pager: "102", attendant: "jo_2" }
   expect roster.find("103") == Recipient { pager: "103", attendant: "maria" }
   expect roster.find(each("10", "1011", "0101", "maria", "#")) is none
+}
+
+test "a line of white space of any kind is blank" {
+  expect parse("{each("\u{a0}", "\u{b}", " \u{3000}")}\n101 maria").attendants.size == 1
+}
+
+test "a byte order mark may be doubled" {
+  expect parse("\u{feff}\u{feff}101 maria").attendants.size == 1
 }
 
 test "a bad line is refused by its number" {
@@ -22,13 +35,17 @@ test "an attendant's name can't lead out of a folder, or differ from another onl
 
 // ## Rosters that are put together from pieces
 
-table Piece | text: Str   | pager: Str | is_bad: Bool {
-  maria     | "101 maria" | "101"      | false
-  jo        | " 102\tjo " | "102"      | false
-  sam       | "103 sam"   | "103"      | false
-  comment   | " # Soirée" | ""         | false
-  blank     | " "         | ""         | false
-  half      | "104"       | ""         | true
+// A ~ stands for é as Windows-1252 has it, which isn't UTF-8.
+table Piece       | text: Str   | pager: Str | is_bad: Bool {
+  maria           | "101 maria" | "101"      | false
+  jo              | " 102\tjo " | "102"      | false
+  sam             | "103 sam"   | "103"      | false
+  comment         | " # Soirée" | ""         | false
+  windows_comment | "# Soir~e"  | ""         | false
+  blank           | " "         | ""         | false
+  half            | "104"       | ""         | true
+  windows_name    | "105 jos~"  | ""         | true
+  windows_pager   | "~106 li"   | ""         | true
 }
 
 table Ending | text: Str {
@@ -59,9 +76,10 @@ fn first_fault(pieces: [(Piece, Ending)]) -> Int? {
 }
 
 fn expect_whole_or_refused(pieces: [(Piece, Ending)]) {
-  file = each("", "\u{feff}") + pieces.map(((piece, ending)) => piece.text + ending.text).join("")
+  text = each("", "\u{feff}") + pieces.map(((piece, ending)) => piece.text + ending.text).join("")
+  Fs.files["roster.txt"] = text.bytes.replace("~", [0xe9])
   if first_fault(pieces) is some(number) {
-    _ = parse(file) catch bad {
+    _ = shift.read_roster("roster.txt") catch BadLine(bad) {
       expect bad.number == number
       return
     }
@@ -70,7 +88,7 @@ fn expect_whole_or_refused(pieces: [(Piece, Ending)]) {
   }
 
   pagers = pieces.map(((piece, _)) => Text(piece.pager)).filter(pager => pager != "")
-  expect parse(file).attendants.map((pager, _) => Text(pager)) == pagers
+  expect shift.read_roster("roster.txt").attendants.map((pager, _) => Text(pager)) == pagers
 }
 
 test "a roster is used with every pager that it lists, or refused by its first bad line" (
