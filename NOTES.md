@@ -108,4 +108,6 @@
   connection. A client that speaks HTTP or TLS is cut off after the greeting.
 - A roster's lines end at LF. One that still has a CR in it, once the ASCII white space around it is
   dropped, is a bad line, even if it's a comment.
+- A line that isn't UTF-8 is a bad line too, unless it's a comment. The first bad line is the one
+  that's reported, whatever is wrong with it, and it's never quoted.
 - A bad roster stops the server from starting, with exit code 2 and the line's number.

@@ -1047,7 +1047,6 @@ test "a comment in the roster needn't be UTF-8" {
 table Unreadable | reason: Str {
   missing        | "no such file"
   folder         | "it's a folder"
-  not_text       | "UTF-8"
 }
 
 test "a roster that can't be read is refused, and the old one serves until a good one comes" {
@@ -1058,7 +1057,6 @@ test "a roster that can't be read is refused, and the old one serves until a goo
     match fault {
       :missing => {}
       :folder => main_host().edit_disk(disk => { disk.folders["roster.txt"] = true })
-      :not_text => write_file("roster.txt", concat([evening_roster, "# caf", [0xe9]]))
     }
 
     since = checkpoint()

@@ -20,7 +20,7 @@ pub shared port Reloads = Semaphore
 
 pub fn one_at_a_time() -> Semaphore { Semaphore(1) }
 
-pub fn read_roster(file: Path) -> Roster { roster.parse(io.read_text(file)) }
+pub fn read_roster(file: Path) -> Roster { roster.parse(io.read(file)) }
 
 // Returns the number of pagers, once every connection has the new roster.
 pub fn reload(file: Path) -> Size {
