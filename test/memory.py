@@ -1,0 +1,121 @@
+#!/usr/bin/env python3
+"""Tries the built server in little memory, where it has to deliver whatever it takes."""
+import json
+import os
+import socket
+import subprocess
+import tempfile
+import time
+from concurrent.futures import ThreadPoolExecutor
+from pathlib import Path
+
+LONGEST_MESSAGE = "x" * 1024
+LEAD = 20  # seconds in which to fill a queue and restart, before its holds end
+
+
+class Server:
+    """Has a folder and a port of its own. Pager 1 is Maria's, and `others` has the rest."""
+
+    def __init__(self, others):
+        self.folder = Path(tempfile.mkdtemp(dir="."))
+        lines = ["1 maria"] + [f"{pager} {attendant}" for pager, attendant in others.items()]
+        (self.folder / "roster.txt").write_text("\n".join(lines))
+        self.process = None
+
+    def __enter__(self):
+        return self
+
+    def __exit__(self, *_):
+        self.kill()
+
+    def kill(self):
+        if self.process:
+            self.process.kill()
+            self.process.wait()
+
+    def start(self, megabytes):
+        """Kills any earlier run, and returns once a desk has been greeted."""
+        self.kill()
+        flags = "--listen 127.0.0.1:0 --roster roster.txt --data data --outbox outbox"
+        with open(self.folder / "log", "w") as log:
+            self.process = subprocess.Popen(
+                [os.environ["PROGRAM"], *flags.split()],
+                cwd=self.folder,
+                env=os.environ | {"STET_MEMORY": f"{megabytes}M"},
+                stdout=subprocess.PIPE,
+                stderr=log,
+            )
+        line = self.process.stdout.readline()
+        self.desk = socket.create_connection(("127.0.0.1", int(line.split(b":")[-1])), timeout=30)
+        self.replies = self.desk.makefile()
+        assert self.reply().startswith("220")
+
+    def reply(self):
+        while (line := self.replies.readline()).startswith("214"):
+            pass
+        return line.strip()
+
+    def ask(self, *commands):
+        """Returns the reply to the last command."""
+        self.desk.sendall("".join(f"{command}\r\n" for command in commands).encode())
+        assert all(self.reply().startswith("250") for _ in commands[1:])
+        return self.reply()
+
+    def send(self, pagers, message, until=None):
+        """Returns whether the send got 250, and not 554."""
+        hold = [time.strftime("HOLD %y%m%d%H%M%S +0000", time.gmtime(until))] if until else []
+        reply = self.ask(*[f"PAGE {pager}" for pager in pagers], f"MESS {message}", *hold, "SEND")
+        assert reply[:3] in ["250", "554"], reply
+        return reply[:3] == "250"
+
+    def jam(self, attendant):
+        (self.folder / f"outbox/{attendant}.jsonl").mkdir(parents=True)
+
+    def marias_pages(self):
+        path = self.folder / "outbox/maria.jsonl"
+        whole_lines = path.read_text().split("\n")[:-1] if path.exists() else []
+        return [json.loads(line)["message"] for line in whole_lines]
+
+    def expect_room_412(self, due):
+        while not self.marias_pages():
+            assert time.time() < due + 10, "Maria's page didn't go out"
+            time.sleep(0.05)
+        assert time.time() >= due, "Maria's page was early"
+        time.sleep(1)
+        assert self.marias_pages() == ["Room 412"]
+
+
+def sams_pagers(id_size=0):
+    return {f"s{i}".ljust(id_size, "x"): "sam" for i in range(1000)}
+
+
+def sams_holds_end_first(megabytes, id_size, is_restarted):
+    sam = sams_pagers(id_size)
+    with Server(sam) as server:
+        server.jam("sam")
+        server.start(megabytes)
+        due = int(time.time()) + LEAD
+        assert server.send(["1"], "Room 412", due + 10)
+        for _ in range(99):
+            server.send(sam, LONGEST_MESSAGE, due)
+        while server.send(sam, LONGEST_MESSAGE):
+            pass
+        if is_restarted:
+            server.start(megabytes)
+        server.expect_room_412(due + 10)
+
+
+CASES = [
+    (sams_holds_end_first, 256, 0, False),
+    (sams_holds_end_first, 256, 0, True),
+    (sams_holds_end_first, 64, 64, False),
+    (sams_holds_end_first, 64, 64, True),
+]
+
+# The cases mostly wait, so they run side by side.
+with ThreadPoolExecutor(len(CASES)) as pool:
+    runs = [pool.submit(*case) for case in CASES]
+for (check, *arguments), run in zip(CASES, runs):
+    print(check.__name__, arguments, repr(run.exception() or "passed"))
+for run in runs:
+    run.result()
