@@ -2,6 +2,7 @@
 """Tries the built server in little memory, where it has to deliver whatever it takes."""
 import json
 import os
+import random
 import socket
 import subprocess
 import tempfile
@@ -105,11 +106,37 @@ def sams_holds_end_first(megabytes, id_size, is_restarted):
         server.expect_room_412(due + 10)
 
 
+def any_full_queue_is_delivered(seed):
+    """Draws the memory and the pages' shape, and fills the queue behind outboxes that are stuck."""
+    draw = random.Random(seed)
+    megabytes = draw.randint(20, 100)
+    id_size, name_size = draw.choice([0, 64]), draw.choice([0, 64])
+    message = "x" * draw.choice([1, 300, 1024])
+    attendants = [f"a{i}".ljust(name_size, "x") for i in range(draw.choice([1, 10, 100]))]
+    others = {f"s{i}".ljust(id_size, "x"): draw.choice(attendants) for i in range(1000)}
+    pagers = list(others)[: draw.randint(200, 1000)]
+    with Server(others) as server:
+        for attendant in attendants:
+            server.jam(attendant)
+        server.start(megabytes)
+        due = int(time.time()) + LEAD
+        assert server.send(["1"], "Room 412", due + 10)
+        for until in [due, None]:
+            for recipients in [pagers, pagers[:20], pagers[:1]]:
+                while server.send(recipients, message, until):
+                    pass
+        if draw.choice([False, True]):
+            server.start(megabytes)
+        server.expect_room_412(due + 10)
+        server.start(megabytes)  # Every page has been released by now, and is at its largest.
+
+
 CASES = [
     (sams_holds_end_first, 256, 0, False),
     (sams_holds_end_first, 256, 0, True),
     (sams_holds_end_first, 64, 64, False),
     (sams_holds_end_first, 64, 64, True),
+    *[(any_full_queue_is_delivered, seed) for seed in range(8)],
 ]
 
 # The cases mostly wait, so they run side by side.
