@@ -29,6 +29,8 @@
 16. If a command gets 250, nothing in its first word was ignored but letters.
 17. A roster is either used with every pager that it lists, or refused. If a line is at fault, I'm
     told which.
+18. If my SEND gets 250, other attendants' holds and stuck outboxes can't stop my page from going
+    out, even when the server has no room for more.
 
 ## Other rules
 - A command's word runs to the first ASCII white space, which is a space, tab, CR or form feed. If
@@ -89,8 +91,8 @@
   number of pagers or the reason.
 - If SEND gets 421 or no reply, its pages may have been queued, and sending again may repeat them.
   If CANC or MOVE does, the change may have been saved.
-- The queue takes 200,000 pages, and a held send is refused if it would take it past 100,000.
-  A held send is also refused once memory is within 8 MB of 70% full.
+- The queue's capacity depends only on the memory limit at startup, in whole MB, as README.md says.
+  A held send is also refused once memory is within 8 MB of 70% full, which takes a very large roster.
 - All attendants share the queue, with no limit for each, so one stuck outbox can fill it.
 - An outbox that can't be written is tried again about every ten seconds, for as long as it takes.
   That includes one that a reader has locked, and a link that leads out of the folder.

@@ -27,8 +27,12 @@ Then, in another bash:
 - **The log** is on standard error. Each failed try at an outbox adds a line such as
   `can't deliver a page to maria: "outbox/maria.jsonl": it's a folder`.
 - **There's no sign-in,** so listen only where the front desk alone can connect.
-- **The queue is kept in memory too.** Allow 512 MB for a full one. With less, it takes fewer pages,
-  and moving many large sends in a burst can use up the rest, so that commands fail for a while.
+- **The queue is kept in memory too,** so its *capacity* goes by the memory limit, which is
+  `STET_MEMORY`, or else the container's or the machine's. It's 420 pages of any size for each MB after
+  the first 32, and at least 420. That's 13,440 in 64 MB, and 512 MB is enough for the most, which is
+  200,000. SEND gets 554 if it would take the queue past that, or past half of it if it's held.
+  The rule allows for a roster of 10,000 pagers. A much larger one can use up the memory that
+  deliveries need. Many large sends or moves in a burst can too, so that commands fail for a while.
 
 | Command | What it does | Replies |
 |-|-|-|

@@ -6,6 +6,7 @@
 import tasks
 import server/jobs { Queue }
 import server/saved_state { Database, Tx }
+import ./capacity { Capacity }
 import ./draft { Order }
 import ./outbox { Receipt }
 import ./state { database, Deliveries, Page, PageKey, State }
@@ -21,7 +22,7 @@ fn time_now(tx: Tx) -> Moment {
 }
 
 // Call this in a change. It returns the send's id.
-pub fn accept(edit state: State, edit tx: Tx, order: Order) -> Text {
+pub fn accept(edit state: State, edit tx: Tx, order: Order, room: Capacity) -> Text {
   // Each recipient gets one page and nobody else gets any, unless the queue is full.
   claim if succeeds {
     any Tx.new_id(_) returned send_id {
@@ -30,14 +31,14 @@ pub fn accept(edit state: State, edit tx: Tx, order: Order) -> Text {
   }
 
   claim state.only_adds(old state, if succeeds { order.recipients.size } else { 0 })
-  claim last time_now returned now and succeeds == (old state).has_room_for(order, now)
+  claim last time_now returned now and succeeds == (old state).has_room_for(order, now, room)
 
   // A hold is never judged by a time that the machine's clock hasn't reached.
-  claim before State.queue(_, _, _, now) { last Clock.now() returned clock and now <= clock }
+  claim before State.queue(_, _, _, now, _) { last Clock.now() returned clock and now <= clock }
 
   now = time_now(tx)
   id = tx.new_id()
-  state.queue(order, id, now)
+  state.queue(order, id, now, room)
   for recipient in order.recipients { ensure_job(state, edit tx, recipient.attendant) }
   id
 }

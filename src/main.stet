@@ -8,6 +8,7 @@ import tasks
 import zone
 import server/listener
 import server/saved_state
+import ./capacity
 import ./delivery
 import ./roster { Roster }
 import ./shift { InUse, Reloads, Shift }
@@ -42,7 +43,8 @@ fn main() {
   system.private_file_modes()  // so that this machine's other users can't read what it saves
   options = cli.read<Options>("gateway")
   first_roster = load_roster(options.roster.path())
-  hotel = Hotel { roster_file: options.roster.path(), zone: zone.local(system.time_zone()) }
+  room = capacity.of_this_process()
+  hotel = Hotel { roster_file: options.roster.path(), zone: zone.local(system.time_zone()), room }
   outboxes = options.outbox.path()
   io.make_folders(outboxes)
   with saved_state.Store = database.open_in(options.data.path(), saved_state.Options {}) {

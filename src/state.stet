@@ -2,14 +2,11 @@
 import server/jobs
 import server/saved_state
 import server/store
+import ./capacity { Capacity }
 import ./draft { Order }
 import ./outbox { Receipt }
 import ./page { Attendant, Message }
 import ./protocol { Refusal }
-
-// Held pages can take only half of the queue, so that they leave room for pages that are due.
-const max_pages = 200_000
-const max_pages_for_a_hold = 100_000
 
 // The id of a send, and one of its pagers. So a send can't have two pages for one pager.
 pub type PageKey = (Text, Text)
@@ -156,8 +153,9 @@ fn is_due(hold_until: Moment?, now: Moment) -> Bool {
   until <= now
 }
 
-fn has_room(queued: Size, adding: Size, is_held: Bool) -> Bool {
-  queued + adding <= if is_held { max_pages_for_a_hold } else { max_pages }
+// Held pages can take only half of the queue, so that they leave room for pages that are due.
+fn has_room(queued: Size, adding: Size, is_held: Bool, room: Capacity) -> Bool {
+  queued + adding <= if is_held { room / 2 } else { room }
 }
 
 spec fn must_wait(order: Order, now: Moment) -> Bool {
@@ -186,19 +184,23 @@ pub spec fn State.only_adds(self, before: State, count: Int) -> Bool {
 }
 
 // Holds can't take the room that's kept for due pages.
-pub spec fn State.has_room_for(self, order: Order, now: Moment) -> Bool {
-  @pages.size() + order.recipients.size <= if must_wait(order, now) { 100_000 } else { 200_000 }
+pub spec fn State.has_room_for(self, order: Order, now: Moment, room: Capacity) -> Bool {
+  @pages.size() + order.recipients.size <= if must_wait(order, now) { room / 2 } else { room }
 }
 
 // `send_id` comes from `tx.new_id()`.
-pub fn State.queue(edit self, order: Order, send_id: Str, now: Moment) fails Refusal {
+pub fn State.queue(edit self, order: Order, send_id: Str, now: Moment, room: Capacity)
+    fails Refusal {
   // Each recipient gets one page and nobody else gets any, unless the queue is full.
   claim if succeeds { @has_pages_of(order, send_id, now) }
   claim @only_adds(old self, if succeeds { order.recipients.size } else { 0 })
-  claim succeeds == (old self).has_room_for(order, now)
+  claim succeeds == (old self).has_room_for(order, now, room)
+
+  // No send leaves more pages than there's the memory to deliver.
+  claim if succeeds { @pages.size() <= room }
 
   is_held = not is_due(order.hold_until, now)
-  if not has_room(@pages.size(), order.recipients.size, is_held) { fail Refusal.queue_full }
+  if not has_room(@pages.size(), order.recipients.size, is_held, room) { fail Refusal.queue_full }
 
   for recipient in order.recipients {
     page = Page {

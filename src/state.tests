@@ -1,3 +1,4 @@
+import ./capacity { max_pages }
 import ./draft { Draft }
 import ./roster
 
@@ -16,7 +17,10 @@ fn order_for(count: Size, hold_until: Moment?) -> Order {
 // Returns a queue in which this many sends to Maria are held until noon, with ids from "000" up.
 pub fn held_until_noon(count: Size) -> State {
   var state = State {}
-  for i in 0..count { state.queue(order_for(1, noon), i.zero_pad(3), noon - 1h) }
+  for i in 0..count {
+    state.queue(order_for(1, noon), i.zero_pad(3), noon - 1h, max_pages)
+  }
+
   state
 }
 
@@ -24,19 +28,28 @@ test "held pages can't fill the queue, and a send that doesn't fit queues nothin
   set_time_limit(120s)
   var state = State {}
   (held, due) = (order_for(1_000, noon + 1h), order_for(1_000, none))
-  for i in 0..100 { state.queue(held, "held {i}", noon) }
-  expect state.queue(order_for(1, noon + 1h), "one more", noon) fails :queue_full
+  for i in 0..100 { state.queue(held, "held {i}", noon, max_pages) }
+  expect state.queue(order_for(1, noon + 1h), "one more", noon, max_pages) fails :queue_full
 
-  state.queue(order_for(1, noon), "due just now", noon)
-  for i in 0..99 { state.queue(due, "due {i}", noon) }
-  expect state.queue(due, "one too many", noon) fails :queue_full
-  state.queue(order_for(999, none), "the last", noon)
+  state.queue(order_for(1, noon), "due just now", noon, max_pages)
+  for i in 0..99 { state.queue(due, "due {i}", noon, max_pages) }
+  expect state.queue(due, "one too many", noon, max_pages) fails :queue_full
+  state.queue(order_for(999, none), "the last", noon, max_pages)
   expect state.pages.size() == 200_000
+}
+
+test "in less memory the queue is smaller, and holds still take only half of it" {
+  var state = State {}
+  state.queue(order_for(200, noon + 1h), "held", noon, 400)
+  expect state.queue(order_for(1, noon + 1h), "one more", noon, 400) fails :queue_full
+  expect state.queue(order_for(201, none), "one too many", noon, 400) fails :queue_full
+  state.queue(order_for(200, none), "the last", noon, 400)
+  expect state.pages.size() == 400
 }
 
 test "a send waits until the moment that its time comes, or until a page of it is released" {
   var state = State {}
-  state.queue(order_for(3, noon), "a", noon - 1h)
+  state.queue(order_for(3, noon), "a", noon - 1h, max_pages)
   expect state.is_waiting("a", noon - 1ms) and not state.is_waiting("a", noon)
   expect not state.is_waiting(each("", "A", "aa"), noon - 1ms)
 
@@ -54,9 +67,9 @@ fn broken_rule<E>(
   make_edit: fn(edit State) fails E | Refusal | roster.BadLine,
 ) -> Text {
   var before = State {}
-  before.queue(order_for(2, noon + 1h), "held", noon)
-  before.queue(order_for(1, none), "due", noon)
-  for send_id in behind { before.queue(order_for(1, none), send_id, noon) }
+  before.queue(order_for(2, noon + 1h), "held", noon, max_pages)
+  before.queue(order_for(1, none), "due", noon, max_pages)
+  for send_id in behind { before.queue(order_for(1, none), send_id, noon, max_pages) }
 
   var after = copy before, tx = saved_state.fake_tx("", noon)
   make_edit(edit after)
@@ -67,8 +80,9 @@ fn broken_rule<E>(
 
 test "the rules refuse a page that joins a line early" {
   rule = "a held page doesn't join a line early"
-  expect broken_rule(state => state.queue(order_for(1, noon), "new", noon)) == "none"
-  expect broken_rule(state => state.queue(order_for(1, noon + 1ms), "new", noon + 1ms)) == rule
+  expect broken_rule(state => state.queue(order_for(1, noon), "new", noon, max_pages)) == "none"
+  expect broken_rule(state => state.queue(order_for(1, noon + 1ms), "new", noon + 1ms, max_pages))
+    == rule
   expect broken_rule(state => state.release(("held", "0"), "turn", noon + 1h)) == rule
 }
 
@@ -113,15 +127,16 @@ test "the rules refuse to remove a page that isn't first in line" {
 }
 
 test "the rules refuse a page that joins ahead of another" {
-  expect broken_rule(state => state.queue(order_for(2, none), "new", noon)) == "none"
-  expect broken_rule(state => state.queue(order_for(1, none), each("ahead", "in between"), noon))
-    == "a page joins its line at the back"
+  expect broken_rule(state => state.queue(order_for(2, none), "new", noon, max_pages)) == "none"
+  expect broken_rule(
+    state => state.queue(order_for(1, none), each("ahead", "in between"), noon, max_pages)
+  ) == "a page joins its line at the back"
 }
 
 test "the rules refuse to release a hold ahead of one that ends sooner, or was sent sooner" {
   var before = State {}
   for (send_id, until) in [("c", noon - 1m), ("a", noon), ("b", noon)] {
-    before.queue(order_for(1, until), send_id, noon - 1h)
+    before.queue(order_for(1, until), send_id, noon - 1h, max_pages)
   }
 
   released = each("c", "ca", "cab", "a", "b", "cb", "ab")
@@ -140,8 +155,10 @@ test "the rules refuse to release a hold ahead of one that ends sooner, or was s
 test "the rules want one job for a line that has pages, and none for one that's empty" {
   rule = "an attendant has one job if a page is in line, and otherwise none"
   job_count = each(0..=2)
-  expect broken_rule(job_count: job_count, state => state.queue(order_for(1, none), "new", noon))
-    == if job_count == 1 { "none" } else { rule }
+  expect broken_rule(
+    job_count: job_count,
+    state => state.queue(order_for(1, none), "new", noon, max_pages),
+  ) == if job_count == 1 { "none" } else { rule }
   expect broken_rule(job_count: job_count, state => state.pages.remove(("due", "0")))
     == if job_count == 1 { "none" } else { rule }
   expect broken_rule(behind: [], job_count: job_count, state => state.pages.remove(("due", "0")))

@@ -7,6 +7,7 @@ import server/config
 import server/listener
 import server/rules
 import server/saved_state { Database }
+import ./capacity { Capacity }
 import ./delivery
 import ./draft { Draft, Order }
 import ./listing { Listing }
@@ -25,8 +26,8 @@ pub const options: listener.Options = listener.Options {
   memory_per_connection: 256 << 10,  // for a draft with the most recipients
 }
 
-// What the gateway learns about the hotel at startup.
-pub data Hotel { roster_file: Path, zone: Zone }
+// What the gateway learns about the hotel and its machine at startup.
+pub data Hotel { roster_file: Path, zone: Zone, room: Capacity }
 
 // A reply, and whether the connection closes after it. It stays open after a list.
 type Reply = carry_on(Text) | hang_up(Text) | list(Listing)
@@ -117,8 +118,8 @@ fn respond(edit draft: Draft, hotel: Hotel, roster: Roster, line: [u8]) -> Reply
 
   // SEND sends what was entered, once, if it's complete, isn't barred and has no pager that's off
   // the roster. Nothing else sends.
-  claim before send(order) {
-    protocol.parse returned :send and order.is_from(old draft, roster)
+  claim before send(order, room) {
+    protocol.parse returned :send and order.is_from(old draft, roster) and room == hotel.room
   }
 
   claim send.calls.size <= 1
@@ -128,10 +129,10 @@ fn respond(edit draft: Draft, hotel: Hotel, roster: Roster, line: [u8]) -> Reply
 
   // A refused HOLD never leaves a draft that SEND would send.
   claim if protocol.parse returned :hold(_) and fails { draft.is_barred }
-  claim before send(_) { not (old draft).is_barred }
+  claim before send(_, _) { not (old draft).is_barred }
 
   // The reply to SEND is the one that `send` gave.
-  claim every send(_) returned reply { succeeds and result == reply }
+  claim every send(_, _) returned reply { succeeds and result == reply }
   claim if succeeds { send returned _ or not protocol.parse returned :send }
 
   // CANC and MOVE do what they say, once, and get the reply for that. Nothing else amends a send.
@@ -175,7 +176,7 @@ fn respond(edit draft: Draft, hotel: Hotel, roster: Roster, line: [u8]) -> Reply
       draft.reset()
       :carry_on("250 Reset OK")
     }
-    :send => send(draft.take_order(roster))
+    :send => send(draft.take_order(roster), hotel.room)
     :list(text) => list(text)
     :amend(send_id, amendment) => amend(send_id, amendment)
     :reload => reload(hotel.roster_file)
@@ -184,19 +185,19 @@ fn respond(edit draft: Draft, hotel: Hotel, roster: Roster, line: [u8]) -> Reply
   }
 }
 
-fn send(order: Order) -> Reply fails Refusal {
+fn send(order: Order, room: Capacity) -> Reply fails Refusal {
   // The order is saved at most once, and the reply is 250 exactly when it has been.
-  claim before save(saved) { saved == order }
+  claim before save(saved, given) { saved == order and given == room }
   claim save.calls.size == 1
   claim (succeeds and result.is_250()) == (save returned _)
-  claim every save(_) returned id { succeeds and result == :carry_on("250 Message queued {id}") }
+  claim every save(_, _) returned id { succeeds and result == :carry_on("250 Message queued {id}") }
 
   // A refusal says that nothing was queued, so it's never given for a change that may be saved.
   claim if fails {
-    save failed Refusal or any save(_) failed error.Error(e) { e.had_no_effect() }
+    save failed Refusal or any save(_, _) failed error.Error(e) { e.had_no_effect() }
   }
 
-  send_id = save(order) catch error.Error(e) {
+  send_id = save(order, room) catch error.Error(e) {
     Log.line("can't queue a page: {e}")
     if e.had_no_effect() { fail Refusal.not_queued }
     return :hang_up("421 Gateway unavailable, the message may have been queued")
@@ -206,12 +207,12 @@ fn send(order: Order) -> Reply fails Refusal {
 }
 
 // Returns the send's id once its pages are on disk.
-fn save(order: Order) -> Text {
-  claim before delivery.accept(_, _, accepted) { accepted == order }
+fn save(order: Order, room: Capacity) -> Text {
+  claim before delivery.accept(_, _, accepted, given) { accepted == order and given == room }
   claim Database.change.calls.size <= 1
   claim succeeds == (Database.change returned _)
   claim if succeeds {
-    any delivery.accept(_, _, _) returned id { result == id }
+    any delivery.accept(_, _, _, _) returned id { result == id }
   }
 
   // Only a send with a hold is kept from the store, and only for lack of memory.
@@ -228,9 +229,9 @@ fn save(order: Order) -> Text {
     // The store may run this more than once, and saves only one of the runs.
     claim delivery.accept.calls.size == 1
     claim succeeds == (delivery.accept returned _)
-    claim every delivery.accept(_, _, _) returned id { succeeds and result == id }
+    claim every delivery.accept(_, _, _, _) returned id { succeeds and result == id }
 
-    delivery.accept(edit state, edit tx, order)
+    delivery.accept(edit state, edit tx, order, room)
   })
 }
 

@@ -11,6 +11,7 @@ from concurrent.futures import ThreadPoolExecutor
 from pathlib import Path
 
 LONGEST_MESSAGE = "x" * 1024
+FAR_FUTURE = 4_070_952_000  # 990101120000
 LEAD = 20  # seconds in which to fill a queue and restart, before its holds end
 
 
@@ -131,12 +132,36 @@ def any_full_queue_is_delivered(seed):
         server.start(megabytes)  # Every page has been released by now, and is at its largest.
 
 
+def small_holds_fit_in_64_mb():
+    with Server({}) as server:
+        server.start(64)
+        for room in range(1, 2001):
+            assert server.send(["1"], f"Room {room}", FAR_FUTURE)
+        server.start(64)
+        assert server.ask("LIST") == "250 2000 waiting"
+
+
+def largest_queue_fits_in_512_mb():
+    longest_name = "s" * 64
+    others = dict.fromkeys(sams_pagers(64), longest_name)
+    with Server(others) as server:
+        server.jam(longest_name)
+        server.start(512)
+        for until in [FAR_FUTURE, None]:
+            assert all(server.send(others, LONGEST_MESSAGE, until) for _ in range(100))
+            assert not server.send(["1"], "One more", until)
+        server.start(512)
+        assert server.ask("LIST") == "250 100 waiting"
+
+
 CASES = [
     (sams_holds_end_first, 256, 0, False),
     (sams_holds_end_first, 256, 0, True),
     (sams_holds_end_first, 64, 64, False),
     (sams_holds_end_first, 64, 64, True),
     *[(any_full_queue_is_delivered, seed) for seed in range(8)],
+    (small_holds_fit_in_64_mb,),
+    (largest_queue_fits_in_512_mb,),
 ]
 
 # The cases mostly wait, so they run side by side.
