@@ -36,7 +36,10 @@ class Server:
             self.process.wait()
 
     def start(self, megabytes):
-        """Kills any earlier run, and returns once a desk has been greeted."""
+        assert self.try_start(megabytes), "the server refused to start"
+
+    def try_start(self, megabytes):
+        """Kills any earlier run. Returns whether a desk was greeted, or else checks the refusal."""
         self.kill()
         flags = "--listen 127.0.0.1:0 --roster roster.txt --data data --outbox outbox"
         with open(self.folder / "log", "w") as log:
@@ -48,9 +51,14 @@ class Server:
                 stderr=log,
             )
         line = self.process.stdout.readline()
+        if not line:
+            assert self.process.wait() == 1
+            assert "memory" in (self.folder / "log").read_text().splitlines()[-1]
+            return False
         self.desk = socket.create_connection(("127.0.0.1", int(line.split(b":")[-1])), timeout=30)
         self.replies = self.desk.makefile()
         assert self.reply().startswith("220")
+        return True
 
     def reply(self):
         while (line := self.replies.readline()).startswith("214"):
@@ -132,6 +140,18 @@ def any_full_queue_is_delivered(seed):
         server.start(megabytes)  # Every page has been released by now, and is at its largest.
 
 
+def restart_in_too_little(megabytes):
+    sam = sams_pagers()
+    with Server(sam) as server:
+        server.start(512)
+        due = int(time.time()) + LEAD
+        assert server.send(["1"], "Room 412", due)
+        assert all(server.send(sam, LONGEST_MESSAGE, due) for _ in range(29))
+        if not server.try_start(megabytes):
+            server.start(512)
+        server.expect_room_412(due)
+
+
 def small_holds_fit_in_64_mb():
     with Server({}) as server:
         server.start(64)
@@ -160,6 +180,8 @@ CASES = [
     (sams_holds_end_first, 64, 64, False),
     (sams_holds_end_first, 64, 64, True),
     *[(any_full_queue_is_delivered, seed) for seed in range(8)],
+    (restart_in_too_little, 40),
+    (restart_in_too_little, 32),
     (small_holds_fit_in_64_mb,),
     (largest_queue_fits_in_512_mb,),
 ]
