@@ -152,6 +152,25 @@ def restart_in_too_little(megabytes):
         server.expect_room_412(due)
 
 
+def any_restart_works_or_refuses(seed):
+    """Draws a queue, and tries ever more memory from a drawn start, until the server starts."""
+    draw = random.Random(seed)
+    sam = sams_pagers(draw.choice([0, 64]))
+    message = "x" * draw.choice([300, 1024])
+    with Server(sam) as server:
+        server.jam("sam")
+        server.start(512)
+        due = int(time.time()) + LEAD
+        assert server.send(["1"], "Room 412", due + 10)
+        for _ in range(draw.randint(5, 40)):
+            assert server.send(sam, message, draw.choice([None, due, due]))
+        megabytes = draw.randint(16, 24)
+        while not server.try_start(megabytes):
+            megabytes += megabytes // 4
+            assert megabytes < 512
+        server.expect_room_412(due + 10)
+
+
 def small_holds_fit_in_64_mb():
     with Server({}) as server:
         server.start(64)
@@ -182,6 +201,7 @@ CASES = [
     *[(any_full_queue_is_delivered, seed) for seed in range(8)],
     (restart_in_too_little, 40),
     (restart_in_too_little, 32),
+    *[(any_restart_works_or_refuses, seed) for seed in range(4)],
     (small_holds_fit_in_64_mb,),
     (largest_queue_fits_in_512_mb,),
 ]
