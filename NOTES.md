@@ -112,4 +112,5 @@
   dropped, is a bad line, even if it's a comment.
 - A line that isn't UTF-8 is a bad line too, unless it's a comment. The first bad line is the one
   that's reported, whatever is wrong with it, and it's never quoted.
+- A queue that's over its capacity stops the server from starting, with exit code 1, and loses no page.
 - A bad roster stops the server from starting, with exit code 2 and the line's number.

@@ -31,6 +31,9 @@ Then, in another bash:
   `STET_MEMORY`, or else the container's or the machine's. It's 420 pages of any size for each MB after
   the first 32, and at least 420. That's 13,440 in 64 MB, and 512 MB is enough for the most, which is
   200,000. SEND gets 554 if it would take the queue past that, or past half of it if it's held.
+  A server whose saved queue is over its capacity refuses to start, with `too little memory` and exit
+  code 1, and loses nothing. It always restarts in the memory in which it took the pages, though a
+  queue from a version without this rule may need more until it drains.
   The rule allows for a roster of 10,000 pagers. A much larger one can use up the memory that
   deliveries need. Many large sends or moves in a burst can too, so that commands fail for a while.
 

@@ -23,10 +23,27 @@ fn in_megabytes(megabytes: Size) -> Capacity {
   if spare > max_pages / pages_per_megabyte { max_pages } else { spare * pages_per_megabyte }
 }
 
+expect [16, 33, 34, 64, 256, 508, 509, 1 << 40].map(megabytes => in_megabytes(megabytes))
+  == [420, 420, 840, 13_440, 94_080, 199_920, 200_000, 200_000]
+
 pub fn of_this_process() -> Capacity {
   limit = runtime.read(:memory_limit) else return max_pages
   in_megabytes(limit / megabyte)
 }
 
-expect [16, 33, 34, 64, 256, 508, 509, 1 << 40].map(megabytes => in_megabytes(megabytes))
-  == [420, 420, 840, 13_440, 94_080, 199_920, 200_000, 200_000]
+pub type TooLittleMemory { queued: Size, room: Capacity }
+
+pub TooLittleMemory is Shown {
+  fn text(self) -> LogLine {
+    "too little memory: the queue has {@queued} pages, and this limit is enough for {@room}"
+  }
+}
+
+// This is the bound that SEND keeps to, so a queue always fits the memory that it was taken in.
+pub fn check_fits(queued: Size, room: Capacity) fails TooLittleMemory {
+  claim succeeds == (queued <= room)
+
+  if queued > room { fail TooLittleMemory { queued, room } }
+}
+
+expect check_fits(421, 420) fails TooLittleMemory { queued: 421, room: 420 }

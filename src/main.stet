@@ -48,6 +48,7 @@ fn main() {
   outboxes = options.outbox.path()
   io.make_folders(outboxes)
   with saved_state.Store = database.open_in(options.data.path(), saved_state.Options {}) {
+    capacity.check_fits(database.state().pages.size(), room)
     with Shift = InUse(first_roster), Reloads = shift.one_at_a_time() {
       database.upkeep().run(() => serve(options.listen, hotel, outboxes))
     }
