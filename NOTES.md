@@ -1,9 +1,9 @@
 # Notes
 
 ## Open questions
-- What should SEND do if a RELO has taken one of its accepted pagers off the roster? Paging its old
-  attendant would break rules 2 and 13, and paging only the others would break rule 1. So the whole
-  send gets 550, nobody is paged, and the desk has to enter it again.
+- Should a queue that an older version took still start in the same memory, if it's over today's
+  capacity? It might stall there, and one rule can't tell. So it's refused like any other, loses
+  nothing, and starts with more memory. 512 MB is always enough.
 
 ## Rules that must always hold
 1. When my send is accepted, each pager that was accepted gets exactly one page, and no other does,
@@ -81,8 +81,8 @@
 - A page goes to the attendant who had the pager when it was sent, even if the roster changes.
   A SEND goes by the roster in use when it's read, even if a RELO is answered while it's being saved.
 - SEND gets 550 if one of its pagers is off the roster by then, unless it's barred or incomplete,
-  which gets 503. A pager that left and came back is fine. PAGE for one that has left gets 550, even
-  if it was accepted before, and that doesn't take it out of the send.
+  which gets 503. Either way it pages nobody. A pager that left and came back is fine. PAGE for one
+  that has left gets 550, even if it was accepted before, and that doesn't take it out of the send.
 - RELO never touches a connection's recipients, message, hold or bar, and works when the queue is
   full. RELOs that overlap take turns, and each reads the file in its turn.
 - RELO's reply is `250 N pagers` even if N is 1. A file with no pagers is a good roster, as at
@@ -96,11 +96,13 @@
 - All attendants share the queue, with no limit for each, so one stuck outbox can fill it.
 - An outbox that can't be written is tried again about every ten seconds, for as long as it takes.
   That includes one that a reader has locked, and a link that leads out of the folder.
+- Hundreds of locked outboxes can delay other pages by seconds. The owner accepts that.
 - Each failed try logs a line with the attendant's name and the reason.
 - The outboxes and folders that the server creates are private to its user. One that's already there
   keeps its mode.
 - Nothing but the server writes to an outbox, and it never trims one. One may be moved away, and so
-  may their folder, and the next page starts a new one.
+  may their folder, and the next page starts a new one. But if the folder is a link whose target is
+  gone, pages wait until it's put back. The owner accepts that too.
 - A write is retried if it fails, or if a crash or a shutdown on a slow disk interrupts it. The retry
   cuts the page's line off the end of the outbox, and writes it again. So a program that follows an
   outbox may see it shrink for a moment.
