@@ -19,7 +19,8 @@ Then, in another bash:
     cat outbox/maria.jsonl
 
 - **The roster** has a pager's ID and its attendant's name on each line. Names use a-z, 0-9, `_` and
-  `-`. Blank lines and lines that start with `#` are skipped. It's read at startup and at RELO.
+  `-`. Blank lines and lines that start with `#` are skipped. Lines end in LF or CR LF, and all but
+  comments have to be UTF-8. It's read at startup and at RELO.
 - **An outbox** is NAME.jsonl, with a line of JSON for each page. Its fields are `send` (an id that
   the pages of one send share), `pager`, `message`, `sent_at`, and `held_until` if there was a hold.
   Nothing else may write to an outbox, but it may be moved. A retry can shrink the file for a moment,
@@ -34,7 +35,7 @@ Then, in another bash:
   A server whose saved queue is over its capacity refuses to start, with `too little memory` and exit
   code 1, and loses nothing. It always restarts in the memory in which it took the pages, though a
   queue from a version without this rule may need more until it drains.
-  The rule allows for a roster of 10,000 pagers. A much larger one can use up the memory that
+- **That rule allows for a roster of 10,000 pagers.** A much larger one can use up the memory that
   deliveries need. Many large sends or moves in a burst can too, so that commands fail for a while.
 
 | Command | What it does | Replies |
@@ -51,9 +52,10 @@ Then, in another bash:
 | `HELP` | Lists the commands | 214 lines, then 250 |
 | `QUIT` | Closes the connection | 221 |
 
-Anything else gets 500. A refused HOLD bars the send, so that its pages can't go out too soon. If
-there was no hold time yet, a corrected HOLD lifts the bar. A connection that's silent for five
-minutes gets 421 and is closed. NOTES.md has the finer points.
+Anything else gets 500, and so does a command whose word has anything but letters, such as `MESS412`.
+If such a word begins with HOLD, it's a refused HOLD, and gets 550. A refused HOLD bars the send, so
+that its pages can't go out too soon. If there was no hold time yet, a corrected HOLD lifts the bar. A
+connection that's silent for five minutes gets 421 and is closed. NOTES.md has the finer points.
 
 A send's ID is the `send` in its outbox lines, and any connection may use it. A send is *waiting*
 while its hold time is still to come, it isn't canceled, and none of its pages has been released.
@@ -81,6 +83,7 @@ Mend the file soon, since the server can't start on a bad one.
 No proof says that a command gets a reply. If memory runs out, its connection may just be closed.
 
 **From a command to the queue**
+- A line is refused unless its first word is all ASCII letters.
 - A pager is accepted exactly when it's on the roster in use and the send has room for it.
 - An accepted PAGE, MESS or HOLD enters just what it gave, and a refused command other than HOLD or
   SEND changes nothing. After any SEND or RESE, the connection has no recipients, message, hold time
@@ -92,9 +95,13 @@ No proof says that a command gets a reply. If memory runs out, its connection ma
   message and hold time that were entered and the attendant that the roster gave it at SEND, and that
   the other pages were left alone. The reply gives the id that they were saved under. No other command
   queues anything, and nor does a SEND with a pager that's off the roster.
-- SEND is only refused if nothing was queued. A send fits if it leaves at most 200,000 pages in the
-  queue, or 100,000 if it's held, counting both due and held pages. One that fits, is complete, isn't
-  barred and has all its pagers on the roster is refused only if memory is short or the store fails.
+- SEND is only refused if nothing was queued. A send fits if it leaves the queue within its capacity,
+  or half of that if it's held, counting both due and held pages. One that doesn't fit is never queued.
+  One that fits, is complete, isn't barred and has all its pagers on the roster is refused only if
+  memory is short or the store fails.
+- The capacity is 200,000 pages in 512 MB, and at least 13,000 in 64 MB. In 16 MB or more, that many
+  pages of 1,800 bytes would leave 10 MB below three quarters of the memory, where the store stops
+  taking changes. That real pages fit as well, and reading the memory limit, are only tested.
 
 **Finding, moving and canceling**
 
@@ -125,10 +132,11 @@ tested that a lookup gets the newest roster, and that overlapping RELOs never br
 It's also only tested that RELO accepts a good file and refuses a bad one, and what a 554 and the log
 say.
 
-The proofs so far start from a command that has been parsed. Parsing commands and times is only
-tested, and so is reading the roster's pagers and attendants from its file. So is the loop that keeps
-a connection's entries from one line to the next and writes each reply, though it's proved never to
-turn another reply into a 250.
+Apart from the rule about a line's first word, the proofs so far start from a command that has been
+parsed. The rest of parsing commands and times is only tested. So is reading the roster from its file:
+that it's used with every pager that it lists, or refused by its first bad line. So is the loop that
+keeps a connection's entries from one line to the next and writes each reply, though it's proved never
+to turn another reply into a 250.
 
 **In the queue**
 - A held page never joins its attendant's line for delivery before its time, by the server's clock,
@@ -179,7 +187,10 @@ can't see into the library's jobs and ids, which the first three depend on.
   isn't read holds up no page. Dozens of LISTs at the same instant share one core, and take longer.
 - That RELO works once holds have filled their part of the queue or of memory, and refuses a pipe or a
   file that's too large for memory.
-- That holds leave memory for pages that are due. The check comes before the save, so many large held
-  sends at the same instant can overshoot it.
+- That holds leave memory for pages that are due, and that a full queue behind stuck outboxes doesn't
+  stop another attendant's page, even in little memory.
+- That a server restarts in the memory in which it took its pages, and in less either delivers them or
+  refuses to start. It loads the queue before it refuses, so a container that's too small even for
+  that may kill it first.
 - An outbox that's moved away or locked, the privacy of the server's files, the limits on a line's
   size and time, idle connections, clients that speak HTTP or TLS, and shutdown.
