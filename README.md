@@ -33,8 +33,8 @@ Then, in another bash:
   the first 32, and at least 420. That's 13,440 in 64 MB, and 512 MB is enough for the most, which is
   200,000. SEND gets 554 if it would take the queue past that, or past half of it if it's held.
   A server whose saved queue is over its capacity refuses to start, with `too little memory` and exit
-  code 1, and loses nothing. It always restarts in the memory in which it took the pages, though a
-  queue from a version without this rule may need more until it drains.
+  code 1, and loses nothing. It always restarts in the memory in which it took the pages. A
+  queue from an older version that's over today's capacity is refused like any other.
 - **That rule allows for a roster of 10,000 pagers.** A much larger one can use up the memory that
   deliveries need. Many large sends or moves in a burst can too, so that commands fail for a while.
 
@@ -60,7 +60,8 @@ connection that's silent for five minutes gets 421 and is closed. NOTES.md has t
 A send's ID is the `send` in its outbox lines, and any connection may use it. A send is *waiting*
 while its hold time is still to come, it isn't canceled, and none of its pages has been released.
 LIST shows each as `214 ` and then a JSON object, with `send`, `message`, `sent_at`, `held_until`, and
-`pagers`, which gives each pager's attendant. If SEND, CANC or MOVE gets 421, it may have been saved.
+`pagers`, which gives each pager's attendant. If SEND, CANC or MOVE gets 421 or no reply, it may have
+been saved, so sending again may repeat a page.
 
 ## A change of shift
 Rename the new roster over the old one, so that it's never read half written, and then send RELO:
