@@ -2,161 +2,140 @@
 """Tries LIST, CANC, MOVE and RELO on 100,000 held pages, in the memory that README.md asks for."""
 import json
 import os
-import socket
-import subprocess
 import time
 from concurrent.futures import ThreadPoolExecutor
 from contextlib import contextmanager
-from pathlib import Path
 
-PORT = int(os.environ["PORT"])
-ATTENDANTS = {f"{i:03}" + '"' * 61: f"{i:064}" for i in range(1000)}  # the longest in JSON
+from harness import FAR_FUTURE, Desk, Server, run_checks
+
+EVERYONE = {f"{i:03}" + '"' * 61: f"{i:064}" for i in range(1000)}  # the longest in JSON
+ROSTER = {"101": "maria"} | EVERYONE
 LONGEST_MESSAGE = "\x01" * 1024
-FAR_FUTURE = "990101120000 +0000"
 
 
 @contextmanager
-def server(folder):
-    flags = f"--listen 127.0.0.1:{PORT} --roster roster.txt --data {folder} --outbox outbox"
-    command = [os.environ["PROGRAM"], *flags.split()]
-    settings = os.environ | {"STET_MEMORY": "512M"}
-    with subprocess.Popen(command, stdout=subprocess.PIPE, env=settings) as process:
-        try:
-            assert process.stdout.readline().startswith(b"listening on")
-            yield
-        finally:
-            process.kill()
+def holding_largest_sends():
+    """Gives a server whose holds have filled their half of the queue, and their sends' ids."""
+    with Server(ROSTER, port=os.environ["PORT"]) as server:
+        server.start(512)
+        ids = [server.desk.send(EVERYONE, LONGEST_MESSAGE, FAR_FUTURE) for _ in range(100)]
+        assert not server.desk.try_send(EVERYONE, LONGEST_MESSAGE, FAR_FUTURE)
+        yield server, ids
 
 
-class Desk:
-    def __init__(self):
-        self.socket = socket.create_connection(("127.0.0.1", PORT), timeout=30)
-        self.replies = self.socket.makefile("rb")
-        assert self.replies.readline().startswith(b"220")
+@contextmanager
+def holding_smallest_sends():
+    """Does the same with sends of one page each."""
 
-    def write(self, *commands):
-        self.socket.sendall("".join(f"{command}\r\n" for command in commands).encode())
-
-    def read(self):
-        """Returns the JSON of each 214 line, and the last line."""
-        entries = []
-        while (line := self.replies.readline()).startswith(b"214 "):
-            entries.append(line[4:])
-        return entries, line.decode().strip()
-
-    def send(self, pagers, message, hold=None):
-        """Returns the reply to SEND."""
-        entries = [f"PAGE {pager}" for pager in pagers] + [f"MESS {message}"]
-        entries += [f"HOLD {hold}"] if hold else []
-        self.write(*entries, "SEND")
-        assert all(self.read()[1].startswith("250") for _ in entries)
-        return self.read()[1]
-
-    def hold(self, pagers, message):
-        """Returns the id of a new held send."""
-        reply = self.send(pagers, message, FAR_FUTURE)
-        assert reply.startswith("250 Message queued "), reply
-        return reply.split()[-1]
-
-    def ask(self, command):
-        """Returns what `read` does, for a command that has to get 250 within two seconds."""
-        began = time.monotonic()
-        self.write(command)
-        entries, last = self.read()
-        took = time.monotonic() - began
-        assert last.startswith("250") and took < 2, (command[:50], last, took)
-        return [json.loads(entry) for entry in entries], last
-
-
-def wait_for(attendant, message, seconds):
-    path = Path(f"outbox/{attendant}.jsonl")
-    deadline = time.monotonic() + seconds
-    while not (path.exists() and json.dumps(message) in path.read_text()):
-        assert time.monotonic() < deadline, f"{attendant} didn't get a page"
-        time.sleep(0.01)
-
-
-def check_due_page(message):
-    assert Desk().send(["101"], message).startswith("250")
-    wait_for("maria", message, 2)
-
-
-def replace_roster(lines):
-    Path("next.txt").write_text("\n".join(lines))
-    os.rename("next.txt", "roster.txt")
-
-
-def check_reload_is_refused(desk):
-    desk.write("RELO")
-    assert desk.read()[1].startswith("554")
-    desk.ask("PAGE 101")
-    desk.ask("RESE")
-
-
-roster = ["101 maria"] + [f"{pager} {attendant}" for pager, attendant in ATTENDANTS.items()]
-replace_roster(roster)
-
-with server("largest"):
-    desk = Desk()
-    ids = [desk.hold(ATTENDANTS, LONGEST_MESSAGE) for _ in range(100)]
-    assert desk.send(ATTENDANTS, LONGEST_MESSAGE, FAR_FUTURE).startswith("554")
-
-    # A large roster comes and goes, though holds have filled their part of the queue.
-    replace_roster(f"{i} li" for i in range(100_000))
-    assert desk.ask("RELO") == ([], "250 100000 pagers")
-    assert Desk().send(["101"], "Room 10").startswith("250")
-    wait_for("li", "Room 10", 2)
-    os.truncate("roster.txt", 600 << 20)  # This is more than the server's memory, and takes no disk.
-    check_reload_is_refused(desk)
-    os.remove("roster.txt")
-    os.mkfifo("roster.txt")
-    check_reload_is_refused(desk)
-    replace_roster(roster)
-    assert desk.ask("RELO") == ([], "250 1001 pagers")
-
-    entries, last = desk.ask("LIST")
-    assert [entry["send"] for entry in entries] == ids and last == "250 100 waiting"
-    assert all(entry["pagers"] == ATTENDANTS for entry in entries)
-    assert all(entry["message"] == LONGEST_MESSAGE for entry in entries)
-
-    # MOVE is also an HTTP method, and here it's a connection's first word.
-    Desk().ask(f"MOVE {ids[0]} 980101120000 +0000")
-    desk.ask(f"CANC {ids.pop(0)}")
-    ids.append(desk.hold(ATTENDANTS, LONGEST_MESSAGE))
-
-    # Lists that nobody reads hold up no due page, even once all that they show has been moved.
-    stalled = []
-    for year in [96, 97]:
-        for _ in range(10):
-            stalled.append(Desk())
-            stalled[-1].write("LIST")
-            stalled[-1].replies.peek(1)
-        for send in ids:
-            desk.ask(f"MOVE {send} {year}0101120000 +0000")
-        check_due_page(f"Room {year}")
-
-    desk.ask(f"MOVE {ids[0]} 2001010000")
-    for attendant in ATTENDANTS.values():
-        wait_for(attendant, LONGEST_MESSAGE, 60)
-
-with server("smallest"):
     def hold_many(desk):
-        return [desk.hold(["101"], "a" * 1024) for _ in range(1000)]
+        return [desk.send(["101"], "a" * 1024, FAR_FUTURE) for _ in range(1000)]
 
-    with ThreadPoolExecutor(100) as pool:
-        ids = sorted(sum(pool.map(hold_many, [Desk() for _ in range(100)]), []))
+    with Server(ROSTER, port=os.environ["PORT"]) as server:
+        server.start(512)
+        with ThreadPoolExecutor(100) as pool:
+            ids = sorted(sum(pool.map(hold_many, [Desk(server) for _ in range(100)]), []))
+        yield server, ids
 
-    desk = Desk()
-    desk.ask(f"MOVE {ids[-1]} 980101120000 +0000")
-    entries, last = desk.ask("LIST aa")
-    assert [entry["send"] for entry in entries] == ids[-1:] + ids[:99]
-    assert last == "250 100000 waiting"
-    assert desk.ask(f"LIST {'a' * 500}b{'a' * 100}") == ([], "250 0 waiting")
-    desk.ask(f"CANC {ids[0]}")
-    assert desk.ask("LIST")[1] == "250 99999 waiting"
 
-    # Nor do searches that never let up.
-    searchers = [Desk() for _ in range(10)]
-    for searcher in searchers:
-        searcher.write(*["LIST"] * 50)
-    check_due_page("Room 12")
+def ask_in_time(desk, command):
+    """Returns the reply to a command that has to get 250 within two seconds."""
+    began = time.monotonic()
+    reply = desk.ask(command)
+    took = time.monotonic() - began
+    assert reply.startswith("250") and took < 2, (command[:50], reply, took)
+    return reply
+
+
+def listed(desk, field):
+    return [json.loads(line)[field] for line in desk.listed]
+
+
+def expect_due_page_in_time(server, message, attendant="maria"):
+    earlier = server.outbox(attendant)
+    Desk(server).send(["101"], message)
+    assert server.wait_for(attendant, len(earlier) + 1, seconds=2) == earlier + [message]
+
+
+def expect_reload_is_refused(desk):
+    assert desk.ask("RELO").startswith("554")
+    ask_in_time(desk, "PAGE 101")
+    ask_in_time(desk, "RESE")
+
+
+def expect_whole_list(desk, ids):
+    assert ask_in_time(desk, "LIST") == "250 100 waiting"
+    assert listed(desk, "send") == ids
+    assert listed(desk, "pagers") == [EVERYONE] * 100
+    assert listed(desk, "message") == [LONGEST_MESSAGE] * 100
+
+
+def reload_takes_a_large_roster_and_refuses_a_huge_file_or_a_pipe():
+    with holding_largest_sends() as (server, ids):
+        server.replace_roster(dict.fromkeys(range(100_000), "li"))
+        assert ask_in_time(server.desk, "RELO") == "250 100000 pagers"
+        expect_due_page_in_time(server, "Room 10", "li")
+
+        roster_file = server.folder / "roster.txt"
+        os.truncate(roster_file, 600 << 20)  # This is over the server's memory, and takes no disk.
+        expect_reload_is_refused(server.desk)
+        os.remove(roster_file)
+        os.mkfifo(roster_file)
+        expect_reload_is_refused(server.desk)
+
+        server.replace_roster(ROSTER)
+        assert ask_in_time(server.desk, "RELO") == "250 1001 pagers"
+        expect_whole_list(server.desk, ids)
+
+
+def largest_sends_are_listed_moved_and_canceled():
+    with holding_largest_sends() as (server, ids):
+        expect_whole_list(server.desk, ids)
+
+        # MOVE is also an HTTP method, and here it's a connection's first word.
+        ask_in_time(Desk(server), f"MOVE {ids[0]} 980101120000 +0000")
+        ask_in_time(server.desk, f"CANC {ids[0]}")
+        server.desk.send(EVERYONE, LONGEST_MESSAGE, FAR_FUTURE)  # It takes the places just freed.
+
+
+def unread_lists_hold_up_no_page_though_all_that_they_show_is_moved():
+    with holding_largest_sends() as (server, ids):
+        stalled = []
+        for year in [96, 97]:
+            for _ in range(10):
+                stalled.append(Desk(server))
+                stalled[-1].write("LIST")
+                stalled[-1].replies.peek(1)
+            for send_id in ids:
+                ask_in_time(server.desk, f"MOVE {send_id} {year}0101120000 +0000")
+            expect_due_page_in_time(server, f"Room {year}")
+
+        ask_in_time(server.desk, f"MOVE {ids[0]} 2001010000")
+        for attendant in EVERYONE.values():
+            assert server.wait_for(attendant, 1) == [LONGEST_MESSAGE]
+
+
+def smallest_sends_are_searched_moved_and_canceled_and_hold_up_no_page():
+    """These share a queue, since 100,000 sends are slow to make."""
+    with holding_smallest_sends() as (server, ids):
+        desk = server.desk
+        ask_in_time(desk, f"MOVE {ids[-1]} 980101120000 +0000")
+        assert ask_in_time(desk, "LIST aa") == "250 100000 waiting"
+        assert listed(desk, "send") == ids[-1:] + ids[:99]
+        assert ask_in_time(desk, f"LIST {'a' * 500}b{'a' * 100}") == "250 0 waiting"
+        assert desk.listed == []
+        ask_in_time(desk, f"CANC {ids[0]}")
+        assert ask_in_time(desk, "LIST") == "250 99999 waiting"
+
+        # These searches never let up.
+        searchers = [Desk(server) for _ in range(10)]
+        for searcher in searchers:
+            searcher.write(*["LIST"] * 50)
+        expect_due_page_in_time(server, "Room 12")
+
+
+run_checks(
+    reload_takes_a_large_roster_and_refuses_a_huge_file_or_a_pipe,
+    largest_sends_are_listed_moved_and_canceled,
+    unread_lists_hold_up_no_page_though_all_that_they_show_is_moved,
+    smallest_sends_are_searched_moved_and_canceled_and_hold_up_no_page,
+)
