@@ -14,6 +14,11 @@ def sams_pagers(id_size=0):
     return {f"s{i}".ljust(id_size, "x"): "sam" for i in range(1000)}
 
 
+def idle_pagers(count):
+    """These only serve to fill memory."""
+    return {f"{i:064}": f"{i:064}" for i in range(count)}
+
+
 def has_memory_to_start(server, megabytes):
     if server.try_start(megabytes):
         return True
@@ -99,6 +104,57 @@ def any_restart_works_or_refuses(seed):
         expect_room_412(server, due + 10)
 
 
+def restart_one_page_over_capacity():
+    sam = dict.fromkeys(list(sams_pagers())[:421], "sam")
+    with Server(sam) as server:
+        server.block_outbox("sam")
+        server.start(34)
+        server.desk.send(sam, "Room 4")
+        server.stop()
+        assert not server.try_start(33)
+        reason = "too little memory: the queue has 421 pages, and this limit is enough for 420"
+        assert server.log()[-1].endswith(reason)
+        server.outbox_file("sam").rmdir()
+        server.start(34)
+        assert server.wait_for("sam", 421, "pager") == sorted(sam)
+
+
+def holds_get_half_of_the_least_capacity():
+    both = {"5551001": "maria", "5551002": "jo"}
+    with Server(both) as server:
+        server.start(32)
+        ids = [server.desk.send(both, "Room 1", FAR_FUTURE) for _ in range(105)]
+        assert not server.desk.try_send(["5551001"], "Room 2", FAR_FUTURE)
+        server.desk.send(["5551002"], "Room 3")
+        assert server.wait_for("jo", 1) == ["Room 3"]
+        assert server.desk.ask(f"CANC {ids[0]}").startswith("250")
+
+        # Jo's page keeps its place until a moment after it's written.
+        deadline = time.monotonic() + 10
+        while not server.desk.try_send(both, "Room 4", FAR_FUTURE):
+            assert time.monotonic() < deadline, "the canceled send's places weren't freed"
+        assert server.desk.ask("LIST") == "250 105 waiting"
+
+
+def memory_full_of_roster_refuses_a_hold_but_not_a_due_page():
+    with Server(MARIA | idle_pagers(200_000)) as server:
+        server.start(64)
+        assert not server.desk.try_send(MARIA, "Room 1", FAR_FUTURE)
+        server.desk.send(MARIA, "Room 2")
+        assert server.wait_for("maria", 1) == ["Room 2"]
+        assert server.desk.ask("LIST") == "250 0 waiting"
+
+
+def holds_that_fill_memory_leave_enough_for_the_largest_send():
+    sam = sams_pagers(64)
+    with Server(sam | idle_pagers(150_000)) as server:
+        server.start(64)
+        held = server.desk.send_until_full(list(sam)[:100], LONGEST_MESSAGE, FAR_FUTURE)
+        assert 0 < held < 6_700, held  # Half of the capacity would have let 6,700 in.
+        server.desk.send(sam, LONGEST_MESSAGE)
+        server.wait_for("sam", 1000)
+
+
 def small_holds_fit_in_64_mb():
     with Server(MARIA) as server:
         server.start(64)
@@ -131,6 +187,10 @@ run_checks(
     (restart_in_too_little, 40),
     (restart_in_too_little, 32),
     *[(any_restart_works_or_refuses, seed) for seed in range(4)],
+    restart_one_page_over_capacity,
+    holds_get_half_of_the_least_capacity,
+    memory_full_of_roster_refuses_a_hold_but_not_a_due_page,
+    holds_that_fill_memory_leave_enough_for_the_largest_send,
     small_holds_fit_in_64_mb,
     largest_queue_fits_in_512_mb,
     side_by_side=True,  # They mostly wait.

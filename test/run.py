@@ -95,6 +95,13 @@ def held_page_arrives_after_its_time():
         assert time.time() >= until
 
 
+def second_server_on_the_same_port_exits_and_the_first_carries_on():
+    with new_server() as first, Server(ROSTER, port=first.port) as second:
+        assert not second.try_start()
+        assert any("already in use" in line for line in second.log())
+        Desk(first)  # This expects the greeting.
+
+
 def holds_stop_at_half_and_leave_room_for_a_reload_and_the_largest_send(megabytes, capacity):
     tomorrow = time.time() + 86_400
     with new_server(megabytes) as server:
@@ -112,6 +119,7 @@ run_checks(
     moving_an_outbox_during_a_send_loses_no_page,
     locked_outboxes_hold_up_no_other_and_get_their_pages_later,
     held_page_arrives_after_its_time,
+    second_server_on_the_same_port_exits_and_the_first_carries_on,
     (holds_stop_at_half_and_leave_room_for_a_reload_and_the_largest_send, 48, 6_720),
     (holds_stop_at_half_and_leave_room_for_a_reload_and_the_largest_send, 64, 13_440),
     (holds_stop_at_half_and_leave_room_for_a_reload_and_the_largest_send, 128, 40_320),
