@@ -3,61 +3,18 @@ import io
 import json
 import tasks
 import time
-import zone
 import server/scenarios {
   becomes_true, checkpoint, close, day, kill, main_host, move_clock, power_loss, read_file,
   remove_file, run_command, send_sigterm, set_disk_fault, start, stored_rows, wait, write_bytes,
   write_file,
 }
+import ./scenes/helpers {
+  arguments, block_outbox, Blockage, codes, exchange, far_future, hold_for, last_field, listed,
+  mend_outbox, move_outbox, outbox, outbox_lines, queued_count, queued_reply, send_held, time_in,
+  with_server,
+}
 
 with scenarios
-
-const arguments = "--listen 127.0.0.1:8090 --roster roster.txt --data data --outbox outbox"
-const roster_file = "101 maria\n102 jo\n103 sam\n104 maria\n"
-
-fn with_server(scenario: fn()) {
-  scenarios.run(
-    main,
-    settings: arguments.words().list(),
-    files: [("roster.txt", roster_file)],
-    scenario,
-  )
-}
-
-// Sends text on the named connection, which stays open, and returns what arrives within a second.
-fn exchange(connection: Str, text: Str) -> Text {
-  write_bytes(connection, text, 1s).bytes().utf8_lossy()
-}
-
-// Sends the commands together, and returns the codes of their replies, without any greeting.
-fn codes(connection: Str, commands: [Str]) -> Text {
-  replies = exchange(connection, commands.map(command => "{command}\r\n").join("")).lines()
-  replies.map(reply => "{reply.first_bytes(3)}").filter(code => code != "220").join(" ")
-}
-
-fn queued_count() -> Int { stored_rows("pages").size }
-
-fn outbox_lines(attendant: Str) -> List<Text> {
-  (read_file("outbox/{attendant}.jsonl") else "").lines().map(line => "{line}")
-}
-
-// Returns the pager and the message of each line in an attendant's outbox.
-fn outbox(attendant: Str) -> List<Text> {
-  outbox_lines(attendant).map(line => {
-    entry = json.try_decode<Delivered>(line) else return "damaged: {line}"
-    "{entry.pager} {entry.message}"
-  })
-}
-
-data Delivered is json.Json { pager: Text, message: Text }
-
-// Returns a field of the last line in an attendant's outbox.
-fn last_field(attendant: Str, name: Str) -> Text {
-  json.parse(outbox_lines(attendant).last() else panic("no page has arrived")).at(name).text()
-}
-
-// Returns the reply that the SEND of this attendant's latest page should have had.
-fn queued_reply(attendant: Str) -> Text { "250 Message queued {last_field(attendant, "send")}\r\n" }
 
 test "a client is greeted, sends a page and quits" {
   with_server(() => {
@@ -149,14 +106,14 @@ test "an outbox gets its pages in order, including one that says the same as the
 
 test "an outbox that can't be written keeps its pages queued, and holds up nobody else's" {
   with_server(() => {
-    main_host().edit_disk(disk => { disk.folders["outbox/maria.jsonl"] = true })
+    block_outbox("maria", :folder)
     expect codes("desk", ["PAGE 101", "PAGE 102", "MESS Room 12", "SEND"]) == "250 250 250 250"
     expect codes("desk", ["PAGE 101", "MESS Room 14", "SEND", "RESE"]) == "250 250 250 250"
     expect outbox("jo") == ["102 Room 12"]
 
     wait(day * 5)
     expect queued_count() == 2
-    main_host().edit_disk(disk => { _ = disk.folders.swap_remove("outbox/maria.jsonl") })
+    mend_outbox("maria")
     wait(15s)
     expect outbox("maria") == ["101 Room 12", "101 Room 14"]
   })
@@ -167,40 +124,17 @@ const not_letters = ascii_set_where(c => not c.is_letter())
 test "the log says whose outbox is stuck and why, and shows no other name and no message" {
   with_server(() => {
     since = checkpoint()
-    main_host().edit_disk(disk => { disk.folders["outbox/maria.jsonl"] = true })
+    block_outbox("maria", :folder)
     expect codes("desk", ["PAGE 101", "PAGE 102", "MESS Room 420", "SEND"]) == "250 250 250 250"
     expect outbox("jo") == ["102 Room 420"]
     wait(4s)
     expect since.log_lines().any(line => line.contains("maria") and line.contains("it's a folder"))
 
-    main_host().edit_disk(disk => { _ = disk.folders.swap_remove("outbox/maria.jsonl") })
+    mend_outbox("maria")
     wait(15s)
     expect outbox("maria") == ["101 Room 420"]
     expect not since.log_lines().any(line => line.split_in(not_letters).has("jo"))
     expect not since.was_logged("Room 420")
-  })
-}
-
-table Blockage | reason: Str {
-  folder       | "it's a folder"
-  denied       | "access is denied"
-  no_outboxes  | "isn't a folder"
-  too_large    | "too large"
-}
-
-fn block_outbox(attendant: Str, blockage: Blockage) {
-  file = "outbox/{attendant}.jsonl"
-  main_host().edit_disk(disk => match blockage {
-    :folder => disk.folders[file] = true
-    :denied => disk.denied.push(file)
-    :no_outboxes => {
-      _ = disk.folders.swap_remove("outbox")
-      disk.files["outbox"] = []
-    }
-    :too_large => {
-      disk.max_file_size = 1 << 20
-      disk.files[file] = List.filled(1 << 20, u8('\n'))
-    }
   })
 }
 
@@ -226,10 +160,10 @@ test "every failed try logs its attendant and its reason, whatever is wrong with
 test "a try that runs out of time logs its attendant too, though its write went through" {
   with_server(() => {
     expect codes("desk", ["PAGE 101", "MESS Room 10", "SEND"]) == "250 250 250"
-    main_host().edit_disk(disk => { disk.denied = ["outbox/maria.jsonl"] })
+    block_outbox("maria", :denied)
     expect codes("desk", ["PAGE 101", "MESS Room 12", "SEND"]) == "250 250 250"
     wait(1s)
-    main_host().edit_disk(disk => { disk.denied = [] })
+    mend_outbox("maria")
     since = checkpoint()
     set_disk_fault(:slow(70s))
     expect becomes_true(5m, () => since.was_logged("ran out of time"))
@@ -239,10 +173,6 @@ test "a try that runs out of time logs its attendant too, though its write went 
     wait(3m)
     expect outbox("maria") == ["101 Room 10", "101 Room 12"] and queued_count() == 0
   })
-}
-
-fn move_outbox(attendant: Str, new_name: Str) {
-  main_host().run_function(() => io.rename("outbox/{attendant}.jsonl", "outbox/{new_name}.jsonl"))
 }
 
 test "once an outbox is moved away, the next page starts a new one" {
@@ -289,7 +219,7 @@ test "if an outbox is moved between a crash and the retry, only its last page is
 
 test "a line keeps its order if the clock is set back, even across a power failure" {
   with_server(() => {
-    main_host().edit_disk(disk => { disk.denied = ["outbox/maria.jsonl"] })
+    block_outbox("maria", :denied)
     expect codes("desk", ["PAGE 101", "MESS Room 16", "SEND"]) == "250 250 250"
     move_clock(-1h)
     expect codes("desk", ["PAGE 101", "MESS Room 14", "SEND"]) == "250 250 250"
@@ -298,7 +228,7 @@ test "a line keeps its order if the clock is set back, even across a power failu
     start([])
     expect codes("later", ["PAGE 101", "MESS Room 12", "SEND"]) == "250 250 250"
 
-    main_host().edit_disk(disk => { disk.denied = [] })
+    mend_outbox("maria")
     wait(15s)
     expect outbox("maria") == ["101 Room 16", "101 Room 14", "101 Room 12"]
   })
@@ -345,11 +275,6 @@ test "whatever fails, a send reaches all of its recipients once or none, and all
 }
 
 // ## Holds
-
-// Returns the time that's this far ahead, less any fraction of a second.
-fn time_in(delay: Duration) -> Text { "{zone.format("%y%m%d%H%M%S", Clock.now() + delay)} +0000" }
-
-fn hold_for(delay: Duration) -> Text { "HOLD {time_in(delay)}" }
 
 test "a hold covers every recipient until its time, wherever it comes before the send" {
   with_server(() => {
@@ -606,23 +531,6 @@ test "a held page goes to the attendant it was sent to, even if the roster has c
 
 // ## Waiting sends
 
-const far_future = "990101120000 +0000"
-
-// Makes a held send, and returns its id.
-fn send_held(pagers: [Str], message: Str, until: Str) -> Text {
-  entries = pagers.map(pager => "PAGE {pager}\r\n").join("")
-  replies = exchange("desk", "{entries}MESS {message}\r\nHOLD {until}\r\nSEND\r\n")
-  replies.lines().last()?.strip_prefix("250 Message queued ") else panic("the send was refused")
-}
-
-// Returns the id from each line of a list, and then its last line.
-fn listed(text: Str = "") -> List<Text> {
-  replies =
-    exchange("lister", "LIST {text}\r\n").lines().filter(line => not line.starts_with("220"))
-  close("lister")
-  replies.map(line => json.parse(line.strip_prefix("214 ") else return "{line}").at("send").text())
-}
-
 test "a list shows a send as its outboxes will, with the attendant for each pager" {
   with_server(() => {
     a = send_held(["102", "101"], `Room "412"`, time_in(5s))
@@ -783,7 +691,7 @@ test "it's too late once a send's time has come, even for a page behind a stuck 
     expect listed() == ["250 0 waiting"]
     expect codes("desk", ["CANC {a}", "MOVE {a} {far_future}"]) == "550 550"
 
-    main_host().edit_disk(disk => { _ = disk.folders.swap_remove("outbox/maria.jsonl") })
+    mend_outbox("maria")
     wait(15s)
     expect outbox("maria") == ["101 Room 419"] and queued_count() == 0
   })
@@ -811,10 +719,7 @@ test "a send is still waiting if the clock was set back just before it, or the r
 test "a send that's partly delivered doesn't wait again when the clock is set back" {
   set_time_limit(120s)
   pagers = List.filled_by(300, i => i.zero_pad(3))
-  with_server(() => {
-    send_sigterm()
-    write_file("roster.txt", pagers.map(pager => "{pager} maria\n").join(""))
-    start([])
+  with_server(pagers.map(pager => "{pager} maria\n").join(""), () => {
     a = send_held(pagers.map(pager => pager[..]), "Room 12", time_in(5s))
     set_disk_fault(:slow(100ms))
     expect becomes_true(1m, () => outbox("maria").size > 0)
@@ -908,105 +813,100 @@ test "whatever fails, MOVE moves all of a send or none, as its reply says" {
 
 // ## A change of shift
 
-const evening_roster = "5551001 li\n5551003 sam\n5551004 sam\n"
-
-fn with_morning_shift(scenario: fn()) {
-  files = [("roster.txt", "5551001 maria\n5551002 jo\n".bytes)]
-  scenarios.run(main, settings: arguments.words().list(), files: files, scenario)
-}
+const evening_roster = "101 li\n105 sam\n106 sam\n"
 
 test "a new roster counts from RELO on, for connections that are already open" {
-  with_morning_shift(() => {
+  with_server(() => {
     for desk in ["first", "second"] { _ = exchange(desk, "") }
     write_file("evening.txt", evening_roster)
     main_host().run_function(() => io.rename("evening.txt", "roster.txt"))
-    expect codes("second", ["PAGE 5551003"]) == "550"
+    expect codes("second", ["PAGE 105"]) == "550"
 
     since = checkpoint()
     expect exchange("first", "reload\r\nRELO\r\n") == "250 3 pagers\r\n250 3 pagers\r\n"
     expect since.log_lines().map(line => line.contains("3 pagers")) == [true, true]
-    expect codes("second", ["PAGE 5551002", "PAGE 5551003", "PAGE 5551001"]) == "550 250 250"
+    expect codes("second", ["PAGE 102", "PAGE 105", "PAGE 101"]) == "550 250 250"
     expect codes("second", ["MESS Room 412", "SEND"]) == "250 250"
-    expect outbox("sam") == ["5551003 Room 412"] and outbox("li") == ["5551001 Room 412"]
+    expect outbox("sam") == ["105 Room 412"] and outbox("li") == ["101 Room 412"]
     expect outbox("maria") == [] and outbox("jo") == []
   })
 }
 
 test "queued pages keep their attendants through a RELO, whether they're held or in line" {
-  with_morning_shift(() => {
+  with_server(() => {
     block_outbox("maria", :denied)
-    expect codes("desk", ["PAGE 5551001", "MESS Room 412", "SEND"]) == "250 250 250"
-    a = send_held(["5551001", "5551002"], "Room 413", far_future)
-    b = send_held(["5551002"], "Room 414", far_future)
+    expect codes("desk", ["PAGE 101", "MESS Room 412", "SEND"]) == "250 250 250"
+    a = send_held(["101", "102"], "Room 413", far_future)
+    b = send_held(["102"], "Room 414", far_future)
     queued = stored_rows("pages")
     write_file("roster.txt", evening_roster)
     expect codes("desk", ["RELO"]) == "250"
     expect stored_rows("pages") == queued
 
     expect listed() == [a, b, "250 2 waiting"]
-    expect exchange("desk", "LIST 413\r\n").contains(`"pagers":{"5551001":"maria","5551002":"jo"}`)
+    expect exchange("desk", "LIST 413\r\n").contains(`"pagers":{"101":"maria","102":"jo"}`)
     expect codes("desk", ["MOVE {a} 2001010000", "CANC {b}"]) == "250 250"
-    main_host().edit_disk(disk => { disk.denied = [] })
+    mend_outbox("maria")
     wait(15s)
-    expect outbox("maria") == ["5551001 Room 412", "5551001 Room 413"]
-    expect outbox("jo") == ["5551002 Room 413"] and outbox("li") == []
+    expect outbox("maria") == ["101 Room 412", "101 Room 413"]
+    expect outbox("jo") == ["102 Room 413"] and outbox("li") == []
   })
 }
 
 test "RELO isn't a reset, and a page goes to whoever has its pager at SEND" {
-  with_morning_shift(() => {
-    expect codes("desk", ["PAGE 5551001", "MESS Room 414"]) == "250 250"
+  with_server(() => {
+    expect codes("desk", ["PAGE 101", "MESS Room 414"]) == "250 250"
     write_file("roster.txt", evening_roster)
     expect codes(each("desk", "second"), ["RELO"]) == "250"
     expect codes("desk", ["SEND"]) == "250"
-    expect outbox("li") == ["5551001 Room 414"] and outbox("maria") == []
+    expect outbox("li") == ["101 Room 414"] and outbox("maria") == []
 
-    expect codes("desk", ["PAGE 5551003", "MESS Room 415", "HOLD soon", "RELO", "SEND"])
+    expect codes("desk", ["PAGE 105", "MESS Room 415", "HOLD soon", "RELO", "SEND"])
       == "250 250 550 250 503"
-    expect codes("desk", ["PAGE 5551003", "MESS Room 416", hold_for(1m), "RELO", "SEND"])
+    expect codes("desk", ["PAGE 105", "MESS Room 416", hold_for(1m), "RELO", "SEND"])
       == "250 250 250 250 250"
     expect outbox("sam") == []
     wait(1m)
-    expect outbox("sam") == ["5551003 Room 416"]
+    expect outbox("sam") == ["105 Room 416"]
   })
 }
 
 test "a send pages nobody if one of its pagers has left the roster, unless it has come back" {
-  with_morning_shift(() => {
-    expect codes("desk", ["PAGE 5551001", "PAGE 5551002", "MESS Room 412"]) == "250 250 250"
-    expect codes("slow", ["PAGE 5551002", "MESS Room 413"]) == "250 250"
+  with_server(() => {
+    expect codes("desk", ["PAGE 101", "PAGE 102", "MESS Room 412"]) == "250 250 250"
+    expect codes("slow", ["PAGE 102", "MESS Room 413"]) == "250 250"
     write_file("roster.txt", evening_roster)
-    expect codes("desk", ["RELO", "PAGE 5551002", "SEND", "SEND"]) == "250 550 550 503"
+    expect codes("desk", ["RELO", "PAGE 102", "SEND", "SEND"]) == "250 550 550 503"
 
-    write_file("roster.txt", "5551002 sam\n")
+    write_file("roster.txt", "102 sam\n")
     expect codes("slow", ["RELO", "SEND"]) == "250 250"
-    expect outbox("sam") == ["5551002 Room 413"] and queued_count() == 0
+    expect outbox("sam") == ["102 Room 413"] and queued_count() == 0
     expect outbox("li") == [] and outbox("maria") == [] and outbox("jo") == []
   })
 }
 
 test "a bad roster is refused by its line, which isn't quoted, and none of it is used" {
-  with_morning_shift(() => {
+  with_server(() => {
     _ = exchange("desk", "")
-    write_file("roster.txt", "# evening\n5551003 sam\n5551003 li\n")
+    write_file("roster.txt", "# evening\n105 sam\n105 li\n")
     since = checkpoint()
     reason = "line 3: this pager is already listed"
     expect exchange("desk", "RELO\r\n") == "554 Roster not reloaded, {reason}\r\n"
     expect since.log_lines().map(line => line.contains(reason)) == [true]
-    expect codes("desk", ["PAGE 5551003", "PAGE 5551002"]) == "550 250"
+    expect codes("desk", ["PAGE 105", "PAGE 102"]) == "550 250"
   })
 }
 
 // RELO refuses this roster and keeps the morning's, and the server doesn't start on it.
 fn expect_bad_roster(contents: [u8], reason: Str) {
-  with_morning_shift(() => {
+  with_server(() => {
     _ = exchange("desk", "")
     write_file("roster.txt", contents)
     since = checkpoint()
     expect exchange("desk", "RELO\r\n") == "554 Roster not reloaded, {reason}\r\n"
     expect since.log_lines().map(line => line.ends_with(reason)) == [true]
-    expect codes("desk", ["PAGE 5551001", "MESS Room 412", "SEND"]) == "250 250 250"
-    expect outbox("maria") == ["5551001 Room 412"]
+    expect codes("desk", ["PAGE 101", "MESS Room 412", "SEND"]) == "250 250 250"
+    expect outbox("maria") == ["101 Room 412"]
 
     send_sigterm()
     outcome = run_command(arguments)
@@ -1016,21 +916,21 @@ fn expect_bad_roster(contents: [u8], reason: Str) {
 
 test "a roster whose lines end in CR alone is refused, though it starts with a comment" {
   expect_bad_roster(
-    "# evening\r5551001 li\r5551002 jo\r",
+    "# evening\r101 li\r102 jo\r",
     "line 1: a line has to end in LF or CR LF, and have no CR inside it",
   )
 }
 
 test "a roster whose lines end in CR LF is used" {
-  with_morning_shift(() => {
-    write_file("roster.txt", "# evening\r\n5551001 li\r\n5551002 jo\r\n")
+  with_server(() => {
+    write_file("roster.txt", "# evening\r\n101 li\r\n102 jo\r\n")
     expect exchange("desk", "RELO\r\n").ends_with("\r\n250 2 pagers\r\n")
   })
 }
 
 test "a line that isn't UTF-8 is refused by its number, unless an earlier line is bad" {
-  jose = concat(["5551002 jos", [0xe9], "\n"])
-  expect_bad_roster(concat(["5551001 li\n", jose]), "line 2: this line isn't UTF-8")
+  jose = concat(["102 jos", [0xe9], "\n"])
+  expect_bad_roster(concat(["101 li\n", jose]), "line 2: this line isn't UTF-8")
   expect_bad_roster(
     concat(["oops\n", jose]),
     "line 1: expected a pager ID and then an attendant's name",
@@ -1038,8 +938,8 @@ test "a line that isn't UTF-8 is refused by its number, unless an earlier line i
 }
 
 test "a comment in the roster needn't be UTF-8" {
-  with_morning_shift(() => {
-    write_file("roster.txt", concat(["# soir", [0xe9], "e\n5551001 li\n"]))
+  with_server(() => {
+    write_file("roster.txt", concat(["# soir", [0xe9], "e\n101 li\n"]))
     expect exchange("desk", "RELO\r\n").ends_with("\r\n250 1 pagers\r\n")
   })
 }
@@ -1050,8 +950,8 @@ table Unreadable | reason: Str {
 }
 
 test "a roster that can't be read is refused, and the old one serves until a good one comes" {
-  with_morning_shift(() => {
-    expect codes("desk", ["PAGE 5551001", "MESS Room 412"]) == "250 250"
+  with_server(() => {
+    expect codes("desk", ["PAGE 101", "MESS Room 412"]) == "250 250"
     fault = each(Unreadable.all)
     remove_file("roster.txt")
     match fault {
@@ -1063,7 +963,7 @@ test "a roster that can't be read is refused, and the old one serves until a goo
     expect exchange("desk", "RELO\r\n") == "554 Roster not reloaded, the file could not be read\r\n"
     expect since.log_lines().map(line => line.contains(fault.reason)) == [true]
     expect codes("desk", ["SEND"]) == "250"
-    expect outbox("maria") == ["5551001 Room 412"]
+    expect outbox("maria") == ["101 Room 412"]
 
     main_host().edit_disk(disk => { _ = disk.folders.swap_remove("roster.txt") })
     write_file("roster.txt", evening_roster)
@@ -1072,26 +972,26 @@ test "a roster that can't be read is refused, and the old one serves until a goo
 }
 
 test "RELO does nothing if anything follows it, and HELP lists it" {
-  with_morning_shift(() => {
+  with_server(() => {
     write_file("roster.txt", evening_roster)
     since = checkpoint()
-    expect codes("desk", ["Relocate the guest", "RELO other.txt", "PAGE 5551003"]) == "500 500 550"
+    expect codes("desk", ["Relocate the guest", "RELO other.txt", "PAGE 105"]) == "500 500 550"
     expect not since.was_logged("roster")
     expect exchange("desk", "HELP\r\n").contains("\r\n214 RELO ")
   })
 }
 
 test "a roster with no pagers is accepted, as it is at startup" {
-  with_morning_shift(() => {
+  with_server(() => {
     write_file("roster.txt", "")
     expect exchange("desk", "RELO\r\n").ends_with("\r\n250 0 pagers\r\n")
-    expect codes("desk", ["PAGE 5551001"]) == "550"
+    expect codes("desk", ["PAGE 101"]) == "550"
   })
 }
 
 // The file only grows, so a roster that lacks a desk's pager is older than the one that it loaded.
 test "desks that reload and send at once never go back to an older roster" {
-  with_morning_shift(() => {
+  with_server(() => {
     for desk in ["0", "1", "2"] { _ = exchange(desk, "") }
     simulate(only: [], () => {
       _ = tasks.map_index(3, i => {
@@ -1111,25 +1011,25 @@ test "desks that reload and send at once never go back to an older roster" {
 // ## A command's word
 
 test "a command with anything but letters in its word is refused, and does nothing" {
-  with_morning_shift(() => {
-    expect codes("desk", ["PAGE 5551001"]) == "250"
+  with_server(() => {
+    expect codes("desk", ["PAGE 101"]) == "250"
     write_file("roster.txt", evening_roster)
     expect codes("desk", ["MESS412 checked out", "MESS:Room 4", "MESS\u{a0}412 checked out"])
       == "500 500 500"
-    expect codes("desk", ["PAGE5551002 5551001", "LIST412", "RELOother.txt"]) == "500 500 500"
+    expect codes("desk", ["PAGE102 101", "LIST412", "RELOother.txt"]) == "500 500 500"
     expect codes("desk", ["message Room 412", "SEND:tomorrow", "QUIT!", "SEND"])
       == "250 500 500 250"
-    expect outbox("maria") == ["5551001 Room 412"] and outbox("jo") == []
+    expect outbox("maria") == ["101 Room 412"] and outbox("jo") == []
   })
 }
 
 test "such a word bars the send if it begins with HOLD, and a line that gets 500 doesn't" {
-  with_morning_shift(() => {
+  with_server(() => {
     hold = each("HOLD990101120000 +0000", "hold: 990101120000")
-    expect codes("desk", ["PAGE 5551001", "MESS Room 413", hold, "SEND"]) == "250 250 550 503"
+    expect codes("desk", ["PAGE 101", "MESS Room 413", hold, "SEND"]) == "250 250 550 503"
     expect outbox("maria") == [] and queued_count() == 0
-    expect codes("desk", ["PAGE 5551001", "MESS Room 413", "LEVE 1", "SEND"]) == "250 250 500 250"
-    expect outbox("maria") == ["5551001 Room 413"]
+    expect codes("desk", ["PAGE 101", "MESS Room 413", "LEVE 1", "SEND"]) == "250 250 500 250"
+    expect outbox("maria") == ["101 Room 413"]
   })
 }
 
