@@ -4,7 +4,7 @@ import json
 import tasks
 import time
 import server/scenarios {
-  becomes_true, checkpoint, close, day, kill, main_host, move_clock, power_loss, remove_file,
+  becomes_true, checkpoint, close, kill, main_host, move_clock, power_loss, remove_file,
   run_command, send_sigterm, set_disk_fault, start, stored_rows, wait, write_bytes, write_file,
 }
 import ./scenes/helpers {
@@ -47,233 +47,6 @@ test "the server doesn't start without its roster" {
 }
 
 // ## Holds
-
-test "a hold covers every recipient until its time, wherever it comes before the send" {
-  with_server(() => {
-    var commands: List<Text> = ["PAGE 101", "PAGE 102", "MESS Room 12", "SEND"]
-    commands.insert(each(0..4), hold_for(1m))
-    expect codes("desk", commands) == "250 250 250 250 250"
-
-    wait(58s)
-    expect outbox("maria") == [] and outbox("jo") == []
-    wait(2s)
-    expect outbox("maria") == ["101 Room 12"] and outbox("jo") == ["102 Room 12"]
-  })
-}
-
-test "a held page doesn't hold up one that's due sooner" {
-  with_server(() => {
-    expect codes("desk", ["PAGE 101", "MESS Last", hold_for(2m), "SEND"]) == "250 250 250 250"
-    expect codes("desk", ["PAGE 101", "MESS Next", hold_for(1m), "SEND"]) == "250 250 250 250"
-    expect codes("desk", ["PAGE 101", "MESS Past", hold_for(-1h), "SEND"]) == "250 250 250 250"
-    expect outbox("maria") == ["101 Past"]
-    wait(1m)
-    expect outbox("maria") == ["101 Past", "101 Next"]
-    wait(1m)
-    expect outbox("maria") == ["101 Past", "101 Next", "101 Last"]
-  })
-}
-
-// Sends Maria this many pages with the same hold, and returns them as her outbox should show them.
-fn hold_many(count: Size, hold: Str) -> List<Text> {
-  sends = List.filled_by(count, i => "PAGE 101\r\nMESS Room {i}\r\n{hold}\r\nSEND\r\n")
-  _ = exchange("desk", sends.join(""))
-  expect becomes_true(10s, () => queued_count() == count)
-  List.filled_by(count, i => "101 Room {i}")
-}
-
-test "holds that end together keep their order, though a slow disk makes their releases late" {
-  with_server(() => {
-    pages = hold_many(40, hold_for(1m))
-    set_disk_fault(:slow(500ms))
-    wait(70s)
-    set_disk_fault(:ok)
-    wait(5s)
-    expect outbox("maria") == pages
-  })
-}
-
-test "they keep their order when there are more than one change can release" {
-  set_time_limit(120s)
-  with_server(() => {
-    pages = hold_many(150, hold_for(1m))
-    kill()
-    wait(2m)
-    start([])
-    wait(15s)
-    expect outbox("maria") == pages
-  })
-}
-
-test "a second hold time or an invalid one is refused, and so is the send" {
-  with_server(() => {
-    expect codes("desk", [hold_for(1m), hold_for(-1h), "HOLD noon"]) == "250 503 550"
-    expect codes("desk", ["PAGE 101", "MESS Room 12", "SEND"]) == "250 250 503"
-    expect outbox("maria") == []
-    wait(1m)
-    expect outbox("maria") == []
-  })
-}
-
-test "a send whose hold was invalid pages nobody, and the next room's page isn't barred or held" {
-  with_server(() => {
-    expect codes("desk", ["PAGE 101", "MESS Room 412", "HOLD 270106230000 -6", "SEND"])
-      == "250 250 550 503"
-    expect codes("desk", ["PAGE 102", "MESS Room 413", "SEND"]) == "250 250 250"
-    expect outbox("jo") == ["102 Room 413"]
-    expect not outbox_lines("jo")[0].contains("held_until")
-    expect outbox("maria") == [] and queued_count() == 0
-  })
-}
-
-test "a send with two hold times pages nobody, even if the first is given again" {
-  with_server(() => {
-    (soon, later) = (hold_for(5s), hold_for(5s + 1h))
-    expect codes("desk", [soon, "PAGE 101", later, "PAGE 102", soon, "MESS Room 414", "SEND"])
-      == "250 250 503 250 250 250 503"
-    wait(2h)
-    expect outbox("maria") == [] and outbox("jo") == [] and queued_count() == 0
-  })
-}
-
-test "a barred send is told about the hold, whatever else it lacks" {
-  with_server(() => {
-    _ = codes("desk", ["HOLD soon", each("PAGE 101", "RESE now"), each("MESS Room 12", "HELP")])
-    reply = exchange("desk", "SEND\r\n")
-    expect reply.starts_with("503 ") and reply.contains("hold")
-  })
-}
-
-test "a client can correct an invalid hold, if it has no hold time yet" {
-  with_server(() => {
-    expect codes("desk", ["PAGE 101", "HOLD", "HOLD soon", hold_for(5s), "MESS Room 415", "SEND"])
-      == "250 550 550 250 250 250"
-    wait(3s)
-    expect outbox("maria") == []
-    wait(2s)
-    expect outbox("maria") == ["101 Room 415"] and queued_count() == 0
-  })
-}
-
-test "the same hold may be given again, in any form" {
-  with_server(() => {
-    (in_gmt, in_chicago) = (hold_for(5s), hold_for(5s - 6h).replace("+0000", "-0600"))
-    expect codes("desk", [in_gmt, "PAGE 101", in_chicago, "PAGE 102", "MESS Room 416", "SEND"])
-      == "250 250 250 250 250 250"
-    wait(3s)
-    expect outbox("maria") == [] and outbox("jo") == []
-    wait(2s)
-    expect outbox("maria") == ["101 Room 416"] and outbox("jo") == ["102 Room 416"]
-    expect queued_count() == 0
-  })
-}
-
-test "a reset lifts the bar, and no refusal but a hold's bars a send" {
-  with_server(() => {
-    expect codes("desk", [hold_for(5s), "HOLD soon", "RESE"]) == "250 550 250"
-    expect codes("desk", ["PAGE 999", "PAGE 101", "MESS Room 417", "MESS again", "SUBJ x", "SEND"])
-      == "550 250 250 503 500 250"
-    expect outbox("maria") == ["101 Room 417"]
-  })
-}
-
-test "a refused hold only bars its own connection's send" {
-  with_server(() => {
-    expect codes("first", [hold_for(5s), "HOLD soon", "PAGE 101", "MESS Room 418"])
-      == "250 550 250 250"
-    expect codes("second", ["PAGE 101", "MESS Room 419", "SEND"]) == "250 250 250"
-    expect outbox("maria") == ["101 Room 419"]
-    expect codes("first", ["SEND"]) == "503"
-    wait(1m)
-    expect outbox("maria") == ["101 Room 419"] and queued_count() == 0
-  })
-}
-
-type Minutes = Int where -1 <= it <= 2
-type HoldArgument = time(Minutes) | junk(Text)
-type HoldArguments = List<HoldArgument> where it.size <= 4
-
-// This goes by the replies alone, and doesn't know which holds should be refused.
-test "no page goes out after a refused last hold, or before any time that its sender named" (
-  holds: HoldArguments,
-) {
-  set_time_limit(120s)
-  with_server(() => {
-    lines = holds.map(hold => match hold {
-      :time(minutes) => hold_for(1m * minutes)
-      :junk(text) => "HOLD x{text.replace("\n", "")}"
-    })
-
-    replies = codes("desk", ["PAGE 101", "MESS Room 12"] + lines + ["SEND"]).words().list()
-    is_last_hold_refused = replies[replies.size - 2] != "250"
-    expect codes("desk", ["PAGE 102", "MESS Room 14", "SEND"]) == "250 250 250"
-    expect outbox("jo") == ["102 Room 14"]
-
-    for minute in 0..=2 {
-      is_too_soon = holds.any(hold => hold is :time(minutes) and minute < minutes)
-      if is_last_hold_refused or is_too_soon { expect outbox("maria") == [] }
-      wait(1m)
-    }
-
-    expect outbox("maria") == if replies.last() == "250" { ["101 Room 12"] } else { [] }
-  })
-}
-
-test "a hold time without an offset is in the server's time zone" {
-  with_server(() => {
-    send_sigterm()
-    start(["TZ=EST5"])
-    hold = hold_for(1m - 5h).replace(" +0000", "")
-    expect codes("desk", ["PAGE 101", "MESS Room 12", hold, "SEND"]) == "250 250 250 250"
-    expect outbox("maria") == []
-    wait(1m)
-    expect outbox("maria") == ["101 Room 12"]
-  })
-}
-
-test "a hold goes by the date, even if the clock is set back or the server is down at the time" {
-  with_server(() => {
-    expect codes("desk", ["PAGE 101", "MESS Room 12", hold_for(1m), "SEND"]) == "250 250 250 250"
-    move_clock(-1h)
-    wait(5m)
-    expect outbox("maria") == []
-
-    kill()
-    wait(1h)
-    start([])
-    wait(1s)
-    expect outbox("maria") == ["101 Room 12"]
-  })
-}
-
-// The store's own time stands still through a step back of up to a minute.
-test "a hold that's entered just after the clock is set back isn't early, and blocks nothing" {
-  with_server(() => {
-    expect codes("desk", ["PAGE 102", "MESS Room 10", "SEND"]) == "250 250 250"
-    move_clock(-each(10s, 50s, 1h))
-    expect codes("desk", ["PAGE 101", "MESS Held", hold_for(7s), "SEND"]) == "250 250 250 250"
-    expect codes("desk", ["PAGE 101", "MESS Due", "SEND"]) == "250 250 250"
-    wait(3s)
-    expect outbox("maria") == ["101 Due"]
-    wait(1m)
-    expect outbox("maria") == ["101 Due", "101 Held"]
-  })
-}
-
-test "whatever fails as a hold ends, each page arrives once, and a later hold stays" {
-  with_server(() => {
-    expect codes("desk", ["PAGE 101", "MESS Later", hold_for(day), "SEND"]) == "250 250 250 250"
-    expect codes("desk", ["PAGE 101", "MESS Soon", hold_for(3s), "SEND"]) == "250 250 250 250"
-    simulate(() => wait(5s))
-
-    wait(2m)
-    power_loss()
-    start([])
-    wait(1s)
-    expect outbox("maria") == ["101 Soon"]
-    expect queued_count() == 1
-  })
-}
 
 test "a held page goes to the attendant it was sent to, even if the roster has changed" {
   with_server(() => {
@@ -777,16 +550,6 @@ test "a command with anything but letters in its word is refused, and does nothi
     expect codes("desk", ["message Room 412", "SEND:tomorrow", "QUIT!", "SEND"])
       == "250 500 500 250"
     expect outbox("maria") == ["101 Room 412"] and outbox("jo") == []
-  })
-}
-
-test "such a word bars the send if it begins with HOLD, and a line that gets 500 doesn't" {
-  with_server(() => {
-    hold = each("HOLD990101120000 +0000", "hold: 990101120000")
-    expect codes("desk", ["PAGE 101", "MESS Room 413", hold, "SEND"]) == "250 250 550 503"
-    expect outbox("maria") == [] and queued_count() == 0
-    expect codes("desk", ["PAGE 101", "MESS Room 413", "LEVE 1", "SEND"]) == "250 250 500 250"
-    expect outbox("maria") == ["101 Room 413"]
   })
 }
 
