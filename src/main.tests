@@ -1,4 +1,4 @@
-// These tests run the real main on a simulated network, disk and clock.
+// The server from its start to its shutdown. The scenes of each other subject are in scenes/.
 import tasks
 import server/scenarios {
   checkpoint, power_loss, run_command, send_sigterm, set_disk_fault, start, wait, write_bytes,
@@ -40,8 +40,6 @@ test "the server doesn't start on a bad roster" {
 test "the server doesn't start without its roster" {
   scenarios.run(main, autostart: false, () => { expect run_command(arguments).exit_code == 2 })
 }
-
-// ## Connections
 
 test "a shutdown answers a send that has begun, and says goodbye to an idle client" {
   with_server(() => {

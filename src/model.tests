@@ -318,14 +318,14 @@ test "the replies and the outboxes agree with the model" (steps: Steps) {
   compare_with_model(steps)
 }
 
-test "they agree when every page has to wait in line" (steps: Steps) {
+test "the model agrees when every page has to wait in line" (steps: Steps) {
   set_time_limit(120s)
   compare_with_model(
     [Step.jam_or_mend] + steps.filter(it => it is not :jam_or_mend) + [:jam_or_mend]
   )
 }
 
-test "they agree when there are sends to move and cancel from the start" (steps: Steps) {
+test "the model agrees when there are sends to move and cancel from the start" (steps: Steps) {
   set_time_limit(120s)
   held: List<Step> = [
     :page_room(:front, :maria, :two_hours),
@@ -339,7 +339,7 @@ test "they agree when there are sends to move and cancel from the start" (steps:
   )
 }
 
-test "they agree on a send after any three holds, and on the next room's" {
+test "the model agrees on a send after any three holds, and on the next room's" {
   set_time_limit(120s)
   holds: List<Command> = [:hold(:past), :hold(:one_hour), :repeat_hold, :invalid_hold]
   steps = List.filled_by(3, _ => Step.enter(:front, holds[each(0..4)]))
@@ -348,7 +348,7 @@ test "they agree on a send after any three holds, and on the next room's" {
   )
 }
 
-test "they agree when the shift changes twice as a send is entered, and again while it's held" {
+test "the model agrees when the shift changes twice during a send, and again while it's held" {
   set_time_limit(120s)
   compare_with_model([
     :enter(:front, :page(:jo)),

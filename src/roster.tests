@@ -97,6 +97,6 @@ test "a roster is used with every pager that it lists, or refused by its first b
   expect_whole_or_refused(pieces)
 }
 
-test "so is every roster of two pieces" {
+test "every roster of two pieces is used whole, or refused by its first bad line" {
   expect_whole_or_refused(List.filled_by(2, _ => (each(Piece.all), each(Ending.all))))
 }

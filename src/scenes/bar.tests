@@ -75,7 +75,7 @@ test "a refused hold only bars its own connection's send" {
   })
 }
 
-test "such a word bars the send if it begins with HOLD, and a line that gets 500 doesn't" {
+test "HOLD with anything joined to it bars the send, and a line that gets 500 doesn't" {
   with_server(() => {
     hold = each("HOLD990101120000 +0000", "hold: 990101120000")
     expect codes("desk", ["PAGE 101", "MESS Room 413", hold, "SEND"]) == "250 250 550 503"

@@ -76,7 +76,7 @@ test "holds that end together keep their order, though a slow disk makes their r
   })
 }
 
-test "they keep their order when there are more than one change can release" {
+test "holds that end together keep their order, though one change can't release them all" {
   set_time_limit(120s)
   with_server(() => {
     pages = hold_many(150, hold_for(1m))

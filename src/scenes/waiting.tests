@@ -132,7 +132,7 @@ test "a refused move says whether the time or the send was at fault" {
   })
 }
 
-test "an id has to match exactly" {
+test "CANC needs a send's id exactly as it was given" {
   with_server(() => {
     a = send_held(["101"], "Room 412", far_future)
     wrong = each(a.upper_ascii(), "{a.first_bytes(31)}", "{a}0", "{a}\u{0}", "x".repeat(4_000))
@@ -157,7 +157,7 @@ test "LIST, CANC and MOVE leave the connection's entries and its bar alone, acce
 
 // ## Which sends are waiting
 
-test "it's too late once a send's time has come, even for a page behind a stuck outbox" {
+test "a send can't be canceled or moved once its time has come, even behind a stuck outbox" {
   with_server(() => {
     block_outbox("maria", :folder)
     a = send_held(["101", "102"], "Room 419", time_in(5s))
