@@ -2,8 +2,8 @@
 // nothing of the server's.
 import json
 import zone
-import server/scenarios { close, kill, main_host, read_file, start, wait, write_bytes, write_file }
-import ./main
+import server/scenarios { close, kill, start, wait, write_bytes, write_file }
+import ./scenes/helpers { block_outbox, mend_outbox, outbox, with_server }
 
 with scenarios
 
@@ -175,14 +175,6 @@ fn Model.outbox(self, attendant: Str) -> List<Text> {
     .map(sent => "{sent.pager.name} {sent.message}")
 }
 
-fn real_outbox(attendant: Str) -> List<Text> {
-  lines = (read_file("outbox/{attendant}.jsonl") else "").lines()
-  lines.map(line => {
-    entry = json.parse(line)
-    "{entry.at("pager").text()} {entry.at("message").text()}"
-  })
-}
-
 // Returns the lines of the reply, without any greeting.
 fn ask(edit model: Model, desk: Desk, line: Str) -> List<Text> {
   _ = model.desks.get_or_insert(desk, Entries {})
@@ -285,22 +277,17 @@ fn take_step(edit model: Model, step: Step, message: Str) {
     }
     :jam_or_mend => {
       model.is_jammed = not model.is_jammed
-      denied: List<Text> = if model.is_jammed {
-        ["outbox/maria.jsonl", "outbox/jo.jsonl"]
-      } else {
-        []
+      for attendant in ["maria", "jo"] {
+        if model.is_jammed { block_outbox(attendant, :denied) } else { mend_outbox(attendant) }
       }
 
-      main_host().edit_disk(disk => { disk.denied = denied })
       if not model.is_jammed { wait(13s) }  // until the next try
     }
   }
 }
 
 fn compare_with_model(steps: [Step]) {
-  arguments = "--listen 127.0.0.1:8090 --roster roster.txt --data data --outbox outbox"
-  files = [("roster.txt", "maria maria\njo jo\n".bytes)]
-  scenarios.run(main.main, settings: arguments.words().list(), files: files, () => {
+  with_server("maria maria\njo jo\n", () => {
     var model = Model { now: Moment.epoch() }
     model.catch_up()
     for number, step in steps {
@@ -308,7 +295,7 @@ fn compare_with_model(steps: [Step]) {
       take_step(edit model, step, "Room {99 - number}")
       wait(100ms)
       model.catch_up()
-      for pager in Pager.all { expect real_outbox(pager.name) == model.outbox(pager.name) }
+      for pager in Pager.all { expect outbox(pager.name) == model.outbox(pager.name) }
     }
   })
 }

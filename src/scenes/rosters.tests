@@ -152,7 +152,7 @@ test "a roster with no pagers is accepted, as it is at startup" {
 
 // ## Rosters that are refused
 
-// RELO refuses this roster and keeps the morning's, and the server doesn't start on it.
+// RELO refuses this roster and keeps the old one, and the server doesn't start on it.
 fn expect_bad_roster(contents: [u8], reason: Str) {
   with_server(() => {
     _ = exchange("desk", "")
@@ -160,6 +160,7 @@ fn expect_bad_roster(contents: [u8], reason: Str) {
     since = checkpoint()
     expect exchange("desk", "RELO\r\n") == "554 Roster not reloaded, {reason}\r\n"
     expect since.log_lines().map(line => line.ends_with(reason)) == [true]
+    expect codes("desk", ["PAGE 105", "PAGE 102", "RESE"]) == "550 250 250"
     expect codes("desk", ["PAGE 101", "MESS Room 412", "SEND"]) == "250 250 250"
     expect outbox("maria") == ["101 Room 412"]
 
@@ -170,15 +171,7 @@ fn expect_bad_roster(contents: [u8], reason: Str) {
 }
 
 test "a bad roster is refused by its line, which isn't quoted, and none of it is used" {
-  with_server(() => {
-    _ = exchange("desk", "")
-    write_file("roster.txt", "# evening\n105 sam\n105 li\n")
-    since = checkpoint()
-    reason = "line 3: this pager is already listed"
-    expect exchange("desk", "RELO\r\n") == "554 Roster not reloaded, {reason}\r\n"
-    expect since.log_lines().map(line => line.contains(reason)) == [true]
-    expect codes("desk", ["PAGE 105", "PAGE 102"]) == "550 250"
-  })
+  expect_bad_roster("# evening\n105 sam\n105 li\n", "line 3: this pager is already listed")
 }
 
 test "a roster whose lines end in CR alone is refused, though it starts with a comment" {
