@@ -1,6 +1,8 @@
 // A refused HOLD bars its send, so that no page goes out too soon.
 import server/scenarios { wait }
-import ./helpers { codes, exchange, hold_for, outbox, outbox_lines, queued_count, with_server }
+import ./helpers {
+  codes, exchange, far_future, hold_for, listed, outbox, outbox_lines, queued_count, with_server,
+}
 
 with scenarios
 
@@ -82,6 +84,16 @@ test "HOLD with anything joined to it bars the send, and a line that gets 500 do
     expect outbox("maria") == [] and queued_count() == 0
     expect codes("desk", ["PAGE 101", "MESS Room 413", "LEVE 1", "SEND"]) == "250 250 500 250"
     expect outbox("maria") == ["101 Room 413"]
+  })
+}
+
+test "a hold lifts the bar that HOLD: set, but not if it only repeats an earlier one" {
+  with_server(() => {
+    (hold, joined) = ("HOLD {far_future}", "HOLD:{far_future}")
+    expect codes("desk", ["PAGE 101", "MESS Room 8", hold, joined, hold, "SEND"])
+      == "250 250 250 550 250 503"
+    expect codes("desk", ["PAGE 102", "MESS Room 9", joined, hold, "SEND"]) == "250 250 550 250 250"
+    expect listed().last() == "250 1 waiting" and listed("Room 9") == listed()
   })
 }
 

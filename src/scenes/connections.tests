@@ -1,6 +1,8 @@
 // The lines that a connection carries, and how it ends.
 import server/scenarios { close, wait, write_bytes, write_file }
-import ./helpers { codes, exchange, outbox, queued_reply, with_server }
+import ./helpers {
+  codes, exchange, far_future, outbox, queued_reply, send_held, time_in, with_server,
+}
 
 with scenarios
 
@@ -16,6 +18,31 @@ test "a command with anything but letters in its word is refused, and does nothi
     expect codes("desk", ["message Room 412", "SEND:tomorrow", "QUIT!", "SEND"])
       == "250 500 500 250"
     expect outbox("maria") == ["101 Room 412"] and outbox("jo") == []
+  })
+}
+
+test "a tab or a form feed ends a command's word, a vertical tab doesn't, and HOL isn't a hold" {
+  with_server(() => {
+    lines = ["PAGE\t101", "MESS\u{c}Room 6", "MESS\u{b}Room 7", "HOL {far_future}", "SEND"]
+    expect codes("desk", lines) == "250 250 500 500 250"
+    expect outbox("maria") == ["101 Room 6"]
+  })
+}
+
+test "HOLD, RESE, MOVE and CANC each say what they did" {
+  with_server(() => {
+    a = send_held(["101"], "Room 12", far_future)
+    expect exchange("desk", "HOLD {far_future}\r\n") == "250 Delayed messaging selected\r\n"
+    expect exchange("desk", "RESE\r\n") == "250 Reset OK\r\n"
+    expect exchange("desk", "MOVE {a} {time_in(1h)}\r\n") == "250 Send moved\r\n"
+    expect exchange("desk", "CANC {a}\r\n") == "250 Send canceled\r\n"
+  })
+}
+
+test "HELP ignores an argument, but not a mark that's joined to it" {
+  with_server(() => {
+    expect codes("desk", ["HELP?"]) == "500"
+    expect exchange("desk", "HELP PAGE\r\n") == exchange("desk", "HELP\r\n")
   })
 }
 

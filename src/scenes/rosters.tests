@@ -142,6 +142,15 @@ test "a comment in the roster needn't be UTF-8" {
   })
 }
 
+test "pager IDs that differ only in case are different pagers" {
+  with_server(() => {
+    write_file("roster.txt", "a1 li\nA1 jo\n")
+    expect exchange("desk", "RELO\r\n").ends_with("\r\n250 2 pagers\r\n")
+    expect codes("desk", ["PAGE a1", "PAGE A1", "MESS Room 12", "SEND"]) == "250 250 250 250"
+    expect outbox("li") == ["a1 Room 12"] and outbox("jo") == ["A1 Room 12"]
+  })
+}
+
 test "a roster with no pagers is accepted, as it is at startup" {
   with_server(() => {
     write_file("roster.txt", "")
@@ -178,6 +187,13 @@ test "a roster whose lines end in CR alone is refused, though it starts with a c
   expect_bad_roster(
     "# evening\r101 li\r102 jo\r",
     "line 1: a line has to end in LF or CR LF, and have no CR inside it",
+  )
+}
+
+test "a comment can't follow a pager on its line of the roster" {
+  expect_bad_roster(
+    "101 li # floor 4\n",
+    "line 1: expected a pager ID and then an attendant's name",
   )
 }
 

@@ -128,6 +128,7 @@ test "a refused move says whether the time or the send was at fault" {
   with_server(() => {
     a = send_held(["101"], "Room 12", far_future)
     expect exchange("desk", "MOVE {a} soon\r\n") == "550 Invalid delivery date/time\r\n"
+    expect exchange("desk", "MOVE nosuch soon\r\n") == "550 Invalid delivery date/time\r\n"
     expect exchange("desk", "MOVE b {far_future}\r\n") == "550 That send is not waiting\r\n"
   })
 }
