@@ -9,7 +9,8 @@ import server/saved_state { Database, Tx }
 import ./capacity { Capacity }
 import ./draft { Order }
 import ./outbox { Receipt }
-import ./state { database, Deliveries, Page, PageKey, State }
+import ./page { Page, PageKey }
+import ./state { database, Deliveries, State }
 
 const retries = jobs.Options { waits: jobs.doubling(1s, 10s), give_up: :not_ever }
 const max_releases_per_change = 100  // A send has to wait for the change that's running.

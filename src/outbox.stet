@@ -1,7 +1,7 @@
 // Adds a page to an outbox file once, however many tries that takes.
 import io
 import json { Json }
-import ./state { Page, PageKey }
+import ./page { Page, PageKey }
 
 // Says that a page is in its outbox, on disk. Only `add_page` makes one, and a page can't leave the
 // queue without it.

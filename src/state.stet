@@ -5,26 +5,8 @@ import server/store
 import ./capacity { Capacity }
 import ./draft { Order }
 import ./outbox { Receipt }
-import ./page { Attendant, Message }
+import ./page { is_due, Page, PageKey }
 import ./protocol { Refusal }
-
-// The id of a send, and one of its pagers. So a send can't have two pages for one pager.
-pub type PageKey = (Text, Text)
-
-// A page has no turn while it's held. It gets one when it's due, which puts it at the back of its
-// attendant's line. A turn is an id from `tx.new_id()`, so it sorts after every earlier one.
-pub data Page {
-  attendant: Attendant,
-  message: Message,
-  sent_at: Moment,
-  hold_until: Moment?,
-  turn: Text?,
-  release_delay: Duration = 0s,  // how long after its hold time the next try to release it is
-} where turn is not none or hold_until is not none
-
-pub fn Page.hold_end(self) -> Moment {
-  @hold_until else panic("a page with no turn has a hold time")
-}
 
 pub data PageIndexes {
   line: store.Index<(Text, Text)>,     // the attendant and the turn of each page that's due
@@ -148,11 +130,6 @@ pub State is saved_state.Stored {
   }
 }
 
-fn is_due(hold_until: Moment?, now: Moment) -> Bool {
-  until = hold_until else return true
-  until <= now
-}
-
 // Held pages can take only half of the queue, so that they leave room for pages that are due.
 fn has_room(queued: Size, adding: Size, is_held: Bool, room: Capacity) -> Bool {
   queued + adding <= if is_held { room / 2 } else { room }
@@ -267,11 +244,6 @@ pub fn State.cancel(edit self, send_id: Str, now: Moment) fails Refusal {
 
     @pages.remove(key)
   }
-}
-
-// The new time is also the page's first try, however often the old one was put off.
-pub spec fn Page.moved_to(self, until: Moment) -> Page {
-  Page { ..self, hold_until: until, release_delay: 0s }
 }
 
 // Each of the send's pages has the new time, and the others are as they were.
