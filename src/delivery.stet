@@ -23,7 +23,7 @@ fn time_now(tx: Tx) -> Moment {
 }
 
 // Call this in a change. It returns the send's id.
-pub fn accept(edit state: State, edit tx: Tx, order: Order, room: Capacity) -> Text {
+pub fn accept(edit state: State, edit tx: Tx, order: Order, queue_capacity: Capacity) -> Text {
   // Each recipient gets one page and nobody else gets any, unless the queue is full.
   claim if succeeds {
     any Tx.new_id(_) returned send_id {
@@ -32,14 +32,15 @@ pub fn accept(edit state: State, edit tx: Tx, order: Order, room: Capacity) -> T
   }
 
   claim state.only_adds(old state, if succeeds { order.recipients.size } else { 0 })
-  claim last time_now returned now and succeeds == (old state).has_room_for(order, now, room)
+  claim last time_now returned now
+    and succeeds == (old state).has_places_for(order, now, queue_capacity)
 
   // A hold is never judged by a time that the machine's clock hasn't reached.
   claim before State.queue(_, _, _, now, _) { last Clock.now() returned clock and now <= clock }
 
   now = time_now(tx)
   id = tx.new_id()
-  state.queue(order, id, now, room)
+  state.queue(order, id, now, queue_capacity)
   for recipient in order.recipients { ensure_job(state, edit tx, recipient.attendant) }
   id
 }

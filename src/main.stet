@@ -43,12 +43,17 @@ fn main() {
   system.private_file_modes()  // so that this machine's other users can't read what it saves
   options = cli.read<Options>("gateway")
   first_roster = load_roster(options.roster.path())
-  room = capacity.of_this_process()
-  hotel = Hotel { roster_file: options.roster.path(), zone: zone.local(system.time_zone()), room }
+  queue_capacity = capacity.of_this_process()
+  hotel = Hotel {
+    roster_file: options.roster.path(),
+    zone: zone.local(system.time_zone()),
+    queue_capacity,
+  }
+
   outboxes = options.outbox.path()
   io.make_folders(outboxes)
   with saved_state.Store = database.open_in(options.data.path(), saved_state.Options {}) {
-    capacity.check_fits(database.state().pages.size(), room)
+    capacity.check_fits(database.state().pages.size(), queue_capacity)
     with Shift = InUse(first_roster), Reloads = shift.one_at_a_time() {
       database.upkeep().run(() => serve(options.listen, hotel, outboxes))
     }

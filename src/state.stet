@@ -130,11 +130,6 @@ pub State is saved_state.Stored {
   }
 }
 
-// Held pages can take only half of the queue, so that they leave room for pages that are due.
-fn has_room(queued: Size, adding: Size, is_held: Bool, room: Capacity) -> Bool {
-  queued + adding <= if is_held { room / 2 } else { room }
-}
-
 spec fn must_wait(order: Order, now: Moment) -> Bool {
   order.hold_until is some(until) and now < until
 }
@@ -160,24 +155,32 @@ pub spec fn State.only_adds(self, before: State, count: Int) -> Bool {
   }
 }
 
-// Holds can't take the room that's kept for due pages.
-pub spec fn State.has_room_for(self, order: Order, now: Moment, room: Capacity) -> Bool {
-  @pages.size() + order.recipients.size <= if must_wait(order, now) { room / 2 } else { room }
+// Holds can't take the places that are kept for due pages.
+pub spec fn State.has_places_for(
+  self,
+  order: Order,
+  now: Moment,
+  queue_capacity: Capacity,
+) -> Bool {
+  @pages.size() + order.recipients.size
+    <= if must_wait(order, now) { queue_capacity / 2 } else { queue_capacity }
 }
 
 // `send_id` comes from `tx.new_id()`.
-pub fn State.queue(edit self, order: Order, send_id: Str, now: Moment, room: Capacity)
+pub fn State.queue(edit self, order: Order, send_id: Str, now: Moment, queue_capacity: Capacity)
     fails Refusal {
   // Each recipient gets one page and nobody else gets any, unless the queue is full.
   claim if succeeds { @has_pages_of(order, send_id, now) }
   claim @only_adds(old self, if succeeds { order.recipients.size } else { 0 })
-  claim succeeds == (old self).has_room_for(order, now, room)
+  claim succeeds == (old self).has_places_for(order, now, queue_capacity)
 
   // No send leaves more pages than there's the memory to deliver.
-  claim if succeeds { @pages.size() <= room }
+  claim if succeeds { @pages.size() <= queue_capacity }
 
   is_held = not is_due(order.hold_until, now)
-  if not has_room(@pages.size(), order.recipients.size, is_held, room) { fail Refusal.queue_full }
+  if not capacity.has_places(queue_capacity, @pages.size(), order.recipients.size, is_held) {
+    fail Refusal.queue_full
+  }
 
   for recipient in order.recipients {
     page = Page {

@@ -17,7 +17,6 @@ import ./shift { Shift }
 import ./state { database }
 
 const max_line_size = 4_096
-const memory_kept_for_due_pages = 8 << 20  // The largest send takes under 2 MB.
 
 pub const options: listener.Options = listener.Options {
   idle_timeout: 5m,
@@ -27,7 +26,7 @@ pub const options: listener.Options = listener.Options {
 }
 
 // What the gateway learns about the hotel and its machine at startup.
-pub data Hotel { roster_file: Path, zone: Zone, room: Capacity }
+pub data Hotel { roster_file: Path, zone: Zone, queue_capacity: Capacity }
 
 // A reply, and whether the connection closes after it. It stays open after a list.
 type Reply = carry_on(Text) | hang_up(Text) | list(Listing)
@@ -118,8 +117,10 @@ fn respond(edit draft: Draft, hotel: Hotel, roster: Roster, line: [u8]) -> Reply
 
   // SEND sends what was entered, once, if it's complete, isn't barred and has no pager that's off
   // the roster. Nothing else sends.
-  claim before send(order, room) {
-    protocol.parse returned :send and order.is_from(old draft, roster) and room == hotel.room
+  claim before send(order, queue_capacity) {
+    protocol.parse returned :send
+      and order.is_from(old draft, roster)
+      and queue_capacity == hotel.queue_capacity
   }
 
   claim send.calls.size <= 1
@@ -176,7 +177,7 @@ fn respond(edit draft: Draft, hotel: Hotel, roster: Roster, line: [u8]) -> Reply
       draft.reset()
       :carry_on("250 Reset OK")
     }
-    :send => send(draft.take_order(roster), hotel.room)
+    :send => send(draft.take_order(roster), hotel.queue_capacity)
     :list(text) => list(text)
     :amend(send_id, amendment) => amend(send_id, amendment)
     :reload => reload(hotel.roster_file)
@@ -185,9 +186,9 @@ fn respond(edit draft: Draft, hotel: Hotel, roster: Roster, line: [u8]) -> Reply
   }
 }
 
-fn send(order: Order, room: Capacity) -> Reply fails Refusal {
+fn send(order: Order, queue_capacity: Capacity) -> Reply fails Refusal {
   // The order is saved at most once, and the reply is 250 exactly when it has been.
-  claim before save(saved, given) { saved == order and given == room }
+  claim before save(saved, given) { saved == order and given == queue_capacity }
   claim save.calls.size == 1
   claim (succeeds and result.is_250()) == (save returned _)
   claim every save(_, _) returned id { succeeds and result == :carry_on("250 Message queued {id}") }
@@ -197,7 +198,7 @@ fn send(order: Order, room: Capacity) -> Reply fails Refusal {
     save failed Refusal or any save(_, _) failed error.Error(e) { e.had_no_effect() }
   }
 
-  send_id = save(order, room) catch error.Error(e) {
+  send_id = save(order, queue_capacity) catch error.Error(e) {
     Log.line("can't queue a page: {e}")
     if e.had_no_effect() { fail Refusal.not_queued }
     return :hang_up("421 Gateway unavailable, the message may have been queued")
@@ -207,8 +208,11 @@ fn send(order: Order, room: Capacity) -> Reply fails Refusal {
 }
 
 // Returns the send's id once its pages are on disk.
-fn save(order: Order, room: Capacity) -> Text {
-  claim before delivery.accept(_, _, accepted, given) { accepted == order and given == room }
+fn save(order: Order, queue_capacity: Capacity) -> Text {
+  claim before delivery.accept(_, _, accepted, given) {
+    accepted == order and given == queue_capacity
+  }
+
   claim Database.change.calls.size <= 1
   claim succeeds == (Database.change returned _)
   claim if succeeds {
@@ -220,10 +224,7 @@ fn save(order: Order, room: Capacity) -> Text {
     order.hold_until is not none and config.has_memory_for_growth returned false
   }
 
-  is_held = order.hold_until is some(until) and Clock.now() < until
-  if is_held and not config.has_memory_for_growth(memory_kept_for_due_pages) {
-    fail Refusal.queue_full
-  }
+  if not capacity.has_memory_for(order.hold_until) { fail Refusal.queue_full }
 
   database.change(rules.no_caller(), (state, tx) => {
     // The store may run this more than once, and saves only one of the runs.
@@ -231,7 +232,7 @@ fn save(order: Order, room: Capacity) -> Text {
     claim succeeds == (delivery.accept returned _)
     claim every delivery.accept(_, _, _, _) returned id { succeeds and result == id }
 
-    delivery.accept(edit state, edit tx, order, room)
+    delivery.accept(edit state, edit tx, order, queue_capacity)
   })
 }
 
