@@ -1,4 +1,6 @@
-// The saved queue of pages, and the rules that every change to it has to follow.
+// The saved queue of pages, and the ways to change it.
+part state_rules
+
 import server/jobs
 import server/saved_state
 import server/store
@@ -48,85 +50,39 @@ pub const database = saved_state.Database<State>.new()
 pub State is saved_state.Stored {
   keeps_jobs = true
 
-  // This runs after every change, and nothing is saved if a rule is broken.
+  // This runs after every change, and nothing is saved if a rule in state_rules.stet is broken.
   fn rules(before: State, after: State, edit tx: saved_state.Tx) {
-    now = tx.now
-    is_on_time = after.pages.all_changes(before.pages, (_, was, page) => {
-      joins_line = was?.turn is none and page?.turn is not none
-      if joins_line and page?.hold_until is some(until) { until <= now } else { true }
-    })
-
-    kept_on_time = tx.keeps_rule("a held page doesn't join a line early", is_on_time)
+    kept_on_time = tx.keeps_rule(
+      "a held page doesn't join a line early",
+      none_joins_early(before, after, tx.now),
+    )
     proved require kept_on_time
-
-    is_intact = after.pages.all_changes(before.pages, (key, was, page) => match (was, page) {
-      (none, _) => true
-      (some(removed), none) => removed.turn is not none or after.pages.count_under(key.0) == 0
-      (some(earlier), some(later)) => later == Page {
-        ..earlier,
-        hold_until: if earlier.turn is none {
-          later.hold_until else earlier.hold_until
-        } else {
-          earlier.hold_until
-        },
-        turn: earlier.turn else later.turn,
-        release_delay: later.release_delay,
-      }
-    })
 
     kept_intact = tx.keeps_rule(
       "a page only changes as its hold moves or ends, and a held one only leaves with its send",
-      is_intact,
+      pages_stay_intact(before, after),
     )
     proved require kept_intact
 
-    leaves_in_turn = after.pages.all_changes(before.pages, (key, was, page) => {
-      removed = was else return true
-      if removed.turn is not none and page is none { before.is_first(key, removed) } else { true }
-    })
-
-    kept_leaving = tx.keeps_rule("a page only leaves from the front of its line", leaves_in_turn)
+    kept_leaving = tx.keeps_rule(
+      "a page only leaves from the front of its line",
+      pages_leave_in_turn(before, after),
+    )
     proved require kept_leaving
 
-    // If each page that moves agrees with the ones beside it, so does the whole of its send.
-    moves_together = after.pages.all_changes(before.pages, (key, was, page) => {
-      (some(earlier), some(later)) = (was, page) else return true
-      if later.hold_until == earlier.hold_until { return true }
-      after.pages_beside(key).all(other => other.hold_until == later.hold_until)
-    })
-
-    tx.guard_rule("a hold only moves for the whole of a send", moves_together)
+    tx.guard_rule("a hold only moves for the whole of a send", sends_move_whole(before, after))
 
     // The other rules depend on the library's ids and jobs, which a proof can't see into.
-    is_released_in_order = after.pages.all_changes(before.pages, (key, was, page) => {
-      (some(earlier), some(released)) = (was, page) else return true
-      if earlier.turn is not none or released.turn is none { return true }
-      until = released.hold_until else return false
-      (next_key, next) = after.first_held(released.attendant) else return true
-      (until, key) < (next.hold_end(), next_key)
-    })
-
     tx.guard_rule(
       "an attendant's holds are released by time and then by send",
-      is_released_in_order,
+      holds_end_in_order(before, after),
     )
 
-    joins_at_back = after.pages.all_changes(before.pages, (_, _, page) => {
-      joined = page else return true
-      turn = joined.turn else return true
-      if before.last_turn(joined.attendant) is some(last) { last < turn } else { true }
-    })
-
-    tx.guard_rule("a page joins its line at the back", joins_at_back)
-
-    // With no job a line would never move, and with two a page could be written twice.
-    has_one_job = after.pages.all_changes(before.pages, (_, was, page) => {
-      changed = page else was else return true
-      is_waiting = after.first_in_line(changed.attendant) is not none
-      Deliveries {}.count_for(tx, changed.attendant) == if is_waiting { 1 } else { 0 }
-    })
-
-    tx.guard_rule("an attendant has one job if a page is in line, and otherwise none", has_one_job)
+    tx.guard_rule("a page joins its line at the back", pages_join_at_back(before, after))
+    tx.guard_rule(
+      "an attendant has one job if a page is in line, and otherwise none",
+      lines_have_one_job(before, after, tx),
+    )
   }
 }
 
@@ -337,16 +293,6 @@ pub fn State.first_held(self, attendant: Str) -> (PageKey, Page)? {
   }
 
   @pages.all_by(it => it.holds).under(attendant).limit(1).to_list().first()
-}
-
-fn State.last_turn(self, attendant: Str) -> Text? {
-  @pages.all_by(it => it.line).under(attendant).reversed().limit(1).values().first()?.turn
-}
-
-// Returns the pages of the same send that come just before and just after this one.
-fn State.pages_beside(self, key: PageKey) -> List<Page> {
-  @pages.all().under(key.0).before(key).reversed().limit(1).values()
-    + @pages.all().under(key.0).after(key).limit(1).values()
 }
 
 fn State.is_first(self, key: PageKey, page: Page) -> Bool {
