@@ -4,6 +4,9 @@ import unicode
 import zone { Zone }
 import ./hold_time
 import ./page { Message, PagerId }
+import ./roster { BadLine }
+
+// ## Commands
 
 // A HOLD whose time is invalid is still a command, with no time, since refusing it bars the send.
 pub type Command =
@@ -20,48 +23,6 @@ pub type Command =
 
 // What can be done to a send that's waiting.
 pub type Amendment = cancel | move(until: Moment)
-
-// Why a command was refused. The connection stays open after each of these.
-pub table Refusal   | code: Int | reason: Str {
-  unknown_command   | 500       | "Command not implemented"
-  unwanted_argument | 500       | "That command takes no argument"
-  message_repeated  | 503       | "Message already entered"
-  hold_repeated     | 503       | "Hold time already entered"
-  barred            | 503       | "A hold was refused and nothing was queued, start again"
-  incomplete        | 503       | "Pager ID or message missing, start again"
-  invalid_pager     | 550       | "Invalid pager ID"
-  unknown_pager     | 550       | "That pager is not on the roster"
-  pager_left        | 550       | "A pager has left the roster and nothing was queued, start again"
-  invalid_message   | 550       | "Invalid message"
-  invalid_time      | 550       | "Invalid delivery date/time"
-  invalid_text      | 550       | "Invalid text to search for"
-  invalid_send_id   | 550       | "Invalid send ID"
-  not_waiting       | 550       | "That send is not waiting"
-  too_many_pagers   | 552       | "Maximum entries exceeded"
-  queue_full        | 554       | "The queue is full and nothing was queued, start again"
-  not_queued        | 554       | "Message failed and nothing was queued, start again"
-  not_changed       | 554       | "That could not be saved and nothing was changed"
-}
-
-pub fn Refusal.reply(self) -> Text {
-  claim result.starts_with("5")
-
-  "{@code} {@reason}"
-}
-
-pub const help_lines: List<Text> = [
-  "214 PAGE <pager ID>                adds a recipient",
-  "214 MESS <message>                 gives the message",
-  "214 HOLD <YYMMDDHHMMSS> [+/-HHMM]  holds it until then, for every recipient",
-  "214 SEND                           queues the pages and starts again",
-  "214 RESE                           starts again",
-  "214 LIST [text]                    shows the waiting sends, or those with that text",
-  "214 CANC <send ID>                 cancels a send that is waiting",
-  "214 MOVE <send ID> <time>          gives it a new hold time, written as for HOLD",
-  "214 RELO                           reads the roster again",
-  "214 QUIT                           closes the connection",
-  "250 End of help information",
-]
 
 // Whatever isn't a letter comes at or after the white space that ends the first word.
 pub spec fn starts_with_plain_word(line: [u8]) -> Bool {
@@ -122,3 +83,76 @@ fn parse_send_id(argument: [u8]) -> Text? {
   [id] = argument.words().list() else return none
   try id.utf8()
 }
+
+// ## Replies
+
+// Why a command was refused. The connection stays open after each of these.
+pub table Refusal   | code: Int | reason: Str {
+  unknown_command   | 500       | "Command not implemented"
+  unwanted_argument | 500       | "That command takes no argument"
+  message_repeated  | 503       | "Message already entered"
+  hold_repeated     | 503       | "Hold time already entered"
+  barred            | 503       | "A hold was refused and nothing was queued, start again"
+  incomplete        | 503       | "Pager ID or message missing, start again"
+  invalid_pager     | 550       | "Invalid pager ID"
+  unknown_pager     | 550       | "That pager is not on the roster"
+  pager_left        | 550       | "A pager has left the roster and nothing was queued, start again"
+  invalid_message   | 550       | "Invalid message"
+  invalid_time      | 550       | "Invalid delivery date/time"
+  invalid_text      | 550       | "Invalid text to search for"
+  invalid_send_id   | 550       | "Invalid send ID"
+  not_waiting       | 550       | "That send is not waiting"
+  too_many_pagers   | 552       | "Maximum entries exceeded"
+  queue_full        | 554       | "The queue is full and nothing was queued, start again"
+  not_queued        | 554       | "Message failed and nothing was queued, start again"
+  not_changed       | 554       | "That could not be saved and nothing was changed"
+}
+
+pub fn Refusal.reply(self) -> Text {
+  claim result.starts_with("5")
+
+  "{@code} {@reason}"
+}
+
+pub const greeting = "220 SNPP gateway ready"
+pub const goodbye = "221 OK, goodbye"
+
+pub const pager_accepted = "250 Pager ID accepted"
+pub const message_accepted = "250 Message OK"
+pub const hold_accepted = "250 Delayed messaging selected"
+pub const reset_done = "250 Reset OK"
+pub const send_canceled = "250 Send canceled"
+pub const send_moved = "250 Send moved"
+
+pub fn send_queued(send_id: Str) -> Text { "250 Message queued {send_id}" }
+
+pub fn list_entry(description: Str) -> Text { "214 {description}" }
+
+pub fn list_end(count: Size) -> Text { "250 {count} waiting" }
+
+pub fn roster_reloaded(pager_count: Size) -> Text { "250 {pager_count} pagers" }
+
+pub fn roster_refused(bad: BadLine) -> Text { "554 Roster not reloaded, {bad}" }
+
+pub const roster_unreadable = "554 Roster not reloaded, the file could not be read"
+
+// The connection closes after each of these.
+pub const timed_out = "421 Timeout, goodbye"
+pub const line_too_long = "421 Line too long, goodbye"
+pub const unavailable = "421 Gateway service unavailable, goodbye"
+pub const send_in_doubt = "421 Gateway unavailable, the message may have been queued"
+pub const amendment_in_doubt = "421 Gateway unavailable, the change may have been saved"
+
+pub const help_lines: List<Text> = [
+  "214 PAGE <pager ID>                adds a recipient",
+  "214 MESS <message>                 gives the message",
+  "214 HOLD <YYMMDDHHMMSS> [+/-HHMM]  holds it until then, for every recipient",
+  "214 SEND                           queues the pages and starts again",
+  "214 RESE                           starts again",
+  "214 LIST [text]                    shows the waiting sends, or those with that text",
+  "214 CANC <send ID>                 cancels a send that is waiting",
+  "214 MOVE <send ID> <time>          gives it a new hold time, written as for HOLD",
+  "214 RELO                           reads the roster again",
+  "214 QUIT                           closes the connection",
+  "250 End of help information",
+]

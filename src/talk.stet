@@ -60,7 +60,7 @@ pub fn handle_connection(edit connection: listener.Connection, hotel: Hotel) {
   }
 
   var draft = Draft()
-  connection.send("220 SNPP gateway ready\r\n")
+  connection.send("{protocol.greeting}\r\n")
   loop {
     connection.mark_idle()  // A shutdown doesn't wait for a connection that is between commands.
     line = connection.read_line(max_line_size)
@@ -72,8 +72,11 @@ pub fn handle_connection(edit connection: listener.Connection, hotel: Hotel) {
       :carry_on(text) => connection.send("{text}\r\n")
       :hang_up(text) => return connection.send("{text}\r\n")
       :list(found) => {
-        for entry in found.sends { connection.send("214 {found.describe(entry)}\r\n") }
-        connection.send("250 {found.count} waiting\r\n")
+        for entry in found.sends {
+          connection.send("{protocol.list_entry(found.describe(entry))}\r\n")
+        }
+
+        connection.send("{protocol.list_end(found.count)}\r\n")
       }
     }
   }
@@ -163,26 +166,26 @@ fn respond(edit draft: Draft, hotel: Hotel, roster: Roster, line: [u8]) -> Reply
   match protocol.parse(line, hotel.zone) {
     :pager(pager) => {
       draft.add_pager(roster, pager)
-      :carry_on("250 Pager ID accepted")
+      :carry_on(protocol.pager_accepted)
     }
     :message(message) => {
       draft.set_message(message)
-      :carry_on("250 Message OK")
+      :carry_on(protocol.message_accepted)
     }
     :hold(until) => {
       draft.set_hold(until)
-      :carry_on("250 Delayed messaging selected")
+      :carry_on(protocol.hold_accepted)
     }
     :reset => {
       draft.reset()
-      :carry_on("250 Reset OK")
+      :carry_on(protocol.reset_done)
     }
     :send => send(draft.take_order(roster), hotel.queue_capacity)
     :list(text) => list(text)
     :amend(send_id, amendment) => amend(send_id, amendment)
     :reload => reload(hotel.roster_file)
     :help => :carry_on(protocol.help_lines.join("\r\n"))
-    :quit => :hang_up("221 OK, goodbye")
+    :quit => :hang_up(protocol.goodbye)
   }
 }
 
@@ -201,10 +204,10 @@ fn send(order: Order, queue_capacity: Capacity) -> Reply fails Refusal {
   send_id = save(order, queue_capacity) catch error.Error(e) {
     Log.line("can't queue a page: {e}")
     if e.had_no_effect() { fail Refusal.not_queued }
-    return :hang_up("421 Gateway unavailable, the message may have been queued")
+    return :hang_up(protocol.send_in_doubt)
   }
 
-  :carry_on("250 Message queued {send_id}")
+  :carry_on(protocol.send_queued(send_id))
 }
 
 // Returns the send's id once its pages are on disk.
@@ -242,7 +245,7 @@ fn list(text: Str) -> Reply {
   // A search of a full queue is long enough to hold up deliveries, if it never gave way to them.
   (snapshot, now) = (database.state(), Clock.now())
   found = cores.compute(() => listing.find(snapshot, text, now))
-    else return :hang_up("421 Gateway service unavailable, goodbye")
+    else return :hang_up(protocol.unavailable)
   :list(found)
 }
 
@@ -261,12 +264,12 @@ fn amend(send_id: Str, amendment: Amendment) -> Reply fails Refusal {
   save_amendment(send_id, amendment) catch error.Error(e) {
     Log.line("can't change a send: {e}")
     if e.had_no_effect() { fail Refusal.not_changed }
-    return :hang_up("421 Gateway unavailable, the change may have been saved")
+    return :hang_up(protocol.amendment_in_doubt)
   }
 
   match amendment {
-    :cancel => :carry_on("250 Send canceled")
-    :move(_) => :carry_on("250 Send moved")
+    :cancel => :carry_on(protocol.send_canceled)
+    :move(_) => :carry_on(protocol.send_moved)
   }
 }
 
@@ -303,23 +306,23 @@ fn reload(file: Path) -> Reply {
   count = shift.reload(file) catch e {
     Log.line("can't reload the roster: {e}")
     return match e {
-      BadLine(bad) => :carry_on("554 Roster not reloaded, {bad}")
-      else => :carry_on("554 Roster not reloaded, the file could not be read")
+      BadLine(bad) => :carry_on(protocol.roster_refused(bad))
+      else => :carry_on(protocol.roster_unreadable)
     }
   }
 
   Log.line("reloaded the roster: {count} pagers")
-  :carry_on("250 {count} pagers")
+  :carry_on(protocol.roster_reloaded(count))
 }
 
 // The listener calls this when a connection ends, unless `handle_connection` returned.
 pub fn send_goodbye(socket: net.Conn, reason: listener.EndReason) {
-  why = match reason {
-    :idle => "Timeout"
-    :too_long => "Line too long"
-    :full | :draining => "Gateway service unavailable"
+  reply = match reason {
+    :idle => protocol.timed_out
+    :too_long => protocol.line_too_long
+    :full | :draining => protocol.unavailable
     :stopped(_) | :closed | :aborted => return
   }
 
-  _ = Net.write(socket, "421 {why}, goodbye\r\n")
+  _ = Net.write(socket, "{reply}\r\n")
 }
