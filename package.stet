@@ -7,8 +7,9 @@ limits src/main.stet
   may edit $--data, $--outbox
 
   // Every change to the queue goes through the functions whose claims cover it, and is saved.
-  only src/talk may use server/saved_state.Database.change
-  only src/talk may use src/delivery.accept, src/delivery.cancel, src/delivery.move
+  only src/talk may use src/saving.stet
+  only src/saving may use server/saved_state.Database.change
+  only src/saving may use src/delivery.accept, src/delivery.cancel, src/delivery.move
   only src/delivery may use src/state.State.queue, src/state.State.cancel, src/state.State.move, src/state.State.release, src/state.State.put_off, src/state.State.remove_delivered
   nobody may use saved_state.Tx.skip_proof, saved_state.Tx.rollback, saved_state.Tx.dry_run
 
@@ -21,5 +22,6 @@ limits src/main.stet
   only src/main, src/outbox, src/shift may use files
 
   // The roster in use only changes by a RELO.
-  only src/talk may use src/shift.reload
+  only src/talk may use src/reloading.stet
+  only src/reloading may use src/shift.reload
   only src/shift may use src/shift.Shift.replace

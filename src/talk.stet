@@ -1,18 +1,17 @@
-// Handles one connection. A send is accepted only once its pages are safely on disk.
+// Handles one connection.
 import cores
-import error
 import net
 import zone { Zone }
-import server/config
 import server/listener
-import server/rules
 import server/saved_state { Database }
 import ./capacity { Capacity }
-import ./delivery
-import ./draft { Draft, Order }
-import ./listing { Listing }
-import ./protocol { Amendment, Command, Refusal }
-import ./roster { BadLine, Roster }
+import ./draft { Draft }
+import ./listing
+import ./protocol { Command, Refusal }
+import ./reloading { reload }
+import ./reply { Reply }
+import ./roster { Roster }
+import ./saving { amend, send }
 import ./shift { Shift }
 import ./state { database }
 
@@ -27,16 +26,6 @@ pub const options: listener.Options = listener.Options {
 
 // What the gateway learns about the hotel and its machine at startup.
 pub data Hotel { roster_file: Path, zone: Zone, queue_capacity: Capacity }
-
-// A reply, and whether the connection closes after it. It stays open after a list.
-type Reply = carry_on(Text) | hang_up(Text) | list(Listing)
-
-spec fn Reply.is_250(self) -> Bool {
-  match self {
-    :carry_on(text) | :hang_up(text) => text.starts_with("250")
-    :list(_) => true
-  }
-}
 
 pub fn handle_connection(edit connection: listener.Connection, hotel: Hotel) {
   // A client is only told 250 if that's the reply to its latest line.
@@ -189,56 +178,6 @@ fn respond(edit draft: Draft, hotel: Hotel, roster: Roster, line: [u8]) -> Reply
   }
 }
 
-fn send(order: Order, queue_capacity: Capacity) -> Reply fails Refusal {
-  // The order is saved at most once, and the reply is 250 exactly when it has been.
-  claim before save(saved, given) { saved == order and given == queue_capacity }
-  claim save.calls.size == 1
-  claim (succeeds and result.is_250()) == (save returned _)
-  claim every save(_, _) returned id { succeeds and result == :carry_on("250 Message queued {id}") }
-
-  // A refusal says that nothing was queued, so it's never given for a change that may be saved.
-  claim if fails {
-    save failed Refusal or any save(_, _) failed error.Error(e) { e.had_no_effect() }
-  }
-
-  send_id = save(order, queue_capacity) catch error.Error(e) {
-    Log.line("can't queue a page: {e}")
-    if e.had_no_effect() { fail Refusal.not_queued }
-    return :hang_up(protocol.send_in_doubt)
-  }
-
-  :carry_on(protocol.send_queued(send_id))
-}
-
-// Returns the send's id once its pages are on disk.
-fn save(order: Order, queue_capacity: Capacity) -> Text {
-  claim before delivery.accept(_, _, accepted, given) {
-    accepted == order and given == queue_capacity
-  }
-
-  claim Database.change.calls.size <= 1
-  claim succeeds == (Database.change returned _)
-  claim if succeeds {
-    any delivery.accept(_, _, _, _) returned id { result == id }
-  }
-
-  // Only a send with a hold is kept from the store, and only for lack of memory.
-  claim if Database.change never called {
-    order.hold_until is not none and config.has_memory_for_growth returned false
-  }
-
-  if not capacity.has_memory_for(order.hold_until) { fail Refusal.queue_full }
-
-  database.change(rules.no_caller(), (state, tx) => {
-    // The store may run this more than once, and saves only one of the runs.
-    claim delivery.accept.calls.size == 1
-    claim succeeds == (delivery.accept returned _)
-    claim every delivery.accept(_, _, _, _) returned id { succeeds and result == id }
-
-    delivery.accept(edit state, edit tx, order, queue_capacity)
-  })
-}
-
 fn list(text: Str) -> Reply {
   claim Database.change never called
 
@@ -247,72 +186,6 @@ fn list(text: Str) -> Reply {
   found = cores.compute(() => listing.find(snapshot, text, now))
     else return :hang_up(protocol.unavailable)
   :list(found)
-}
-
-fn amend(send_id: Str, amendment: Amendment) -> Reply fails Refusal {
-  // The reply is 250 exactly when the change has been saved.
-  claim before save_amendment(saved_id, saved) { saved_id == send_id and saved == amendment }
-  claim save_amendment.calls.size == 1
-  claim (succeeds and result.is_250()) == (save_amendment returned _)
-
-  // A refusal says that nothing changed, so it's never given for a change that may be saved.
-  claim if fails {
-    save_amendment failed Refusal
-      or any save_amendment(_, _) failed error.Error(e) { e.had_no_effect() }
-  }
-
-  save_amendment(send_id, amendment) catch error.Error(e) {
-    Log.line("can't change a send: {e}")
-    if e.had_no_effect() { fail Refusal.not_changed }
-    return :hang_up(protocol.amendment_in_doubt)
-  }
-
-  match amendment {
-    :cancel => :carry_on(protocol.send_canceled)
-    :move(_) => :carry_on(protocol.send_moved)
-  }
-}
-
-// Returns once the change is on disk.
-fn save_amendment(send_id: Str, amendment: Amendment) {
-  claim before delivery.cancel(_, _, id) { id == send_id and amendment == :cancel }
-  claim before delivery.move(_, _, id, until) { id == send_id and amendment == :move(until) }
-  claim Database.change.calls.size == 1
-  claim succeeds == (Database.change returned _)
-  claim if succeeds { delivery.cancel returned _ or delivery.move returned _ }
-
-  database.change(rules.no_caller(), (state, tx) => {
-    claim delivery.cancel.calls.size + delivery.move.calls.size == 1
-    claim succeeds == (delivery.cancel returned _ or delivery.move returned _)
-
-    tx.allow_when_full()  // Neither adds a page.
-    match amendment {
-      :cancel => delivery.cancel(edit state, tx, send_id)
-      :move(until) => delivery.move(edit state, edit tx, send_id, until)
-    }
-  })
-}
-
-fn reload(file: Path) -> Reply {
-  // The reply is 250 if the roster was replaced, and otherwise 554. Both leave the connection open.
-  claim before shift.reload(given) { given == file }
-  claim shift.reload.calls.size == 1
-  claim every shift.reload(_) returned pagers { result == :carry_on("250 {pagers} pagers") }
-  claim if shift.reload failed { result is :carry_on(text) and text.starts_with("554") }
-
-  // A desk that isn't told 250 has changed nobody's roster.
-  claim if not result.is_250() { Shift.replace never called }
-
-  count = shift.reload(file) catch e {
-    Log.line("can't reload the roster: {e}")
-    return match e {
-      BadLine(bad) => :carry_on(protocol.roster_refused(bad))
-      else => :carry_on(protocol.roster_unreadable)
-    }
-  }
-
-  Log.line("reloaded the roster: {count} pagers")
-  :carry_on(protocol.roster_reloaded(count))
 }
 
 // The listener calls this when a connection ends, unless `handle_connection` returned.
