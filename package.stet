@@ -7,7 +7,8 @@ limits src/main.stet
   may edit $--data, $--outbox
 
   // Every change to the queue goes through the functions whose claims cover it, and is saved.
-  only src/talk may use src/saving.stet
+  only src/talk may use src/commands.respond
+  only src/commands may use src/saving.stet
   only src/saving may use server/saved_state.Database.change
   only src/saving may use src/delivery.accept, src/delivery.cancel, src/delivery.move
   only src/delivery may use src/state.State.queue, src/state.State.cancel, src/state.State.move, src/state.State.release, src/state.State.put_off, src/state.State.remove_delivered
@@ -22,6 +23,6 @@ limits src/main.stet
   only src/main, src/outbox, src/shift may use files
 
   // The roster in use only changes by a RELO.
-  only src/talk may use src/reloading.stet
+  only src/commands may use src/reloading.stet
   only src/reloading may use src/shift.reload
   only src/shift may use src/shift.Shift.replace

@@ -9,11 +9,12 @@ import zone
 import server/listener
 import server/saved_state
 import ./capacity
+import ./commands { Hotel }
 import ./delivery
 import ./roster { Roster }
 import ./shift { InUse, Reloads, Shift }
 import ./state { database }
-import ./talk { Hotel }
+import ./talk
 
 data Options is cli.Cli {
   listen: net.Address,  // where the front desk connects
