@@ -33,7 +33,7 @@ spec fn is_obeyed(
     :pager(_) | :message(_) => not is_accepted and after == before
     :hold(until) => is_accepted == before.can_hold(until) and after == before.after_hold(until)
     :reset => is_accepted and after.is_empty()
-    :send => after.is_empty()
+    :send => after.is_empty()  // Even if it's refused, the next room's page inherits nothing.
     :list(_) | :amend(_, _) | :reload | :help | :quit => after == before
   }
 }
@@ -64,8 +64,7 @@ pub fn respond(edit draft: Draft, hotel: Hotel, roster: Roster, line: [u8]) -> R
     if (old draft).can_send(roster) { send called } else { send never called }
   }
 
-  // A refused HOLD never leaves a draft that SEND would send.
-  claim if protocol.parse returned :hold(_) and fails { draft.is_barred }
+  // A barred draft is never sent, even by a call that goes on to panic.
   claim before send(_, _) { not (old draft).is_barred }
 
   // The reply to SEND is the one that `send` gave.
@@ -92,9 +91,6 @@ pub fn respond(edit draft: Draft, hotel: Hotel, roster: Roster, line: [u8]) -> R
   claim after protocol.parse(_, _) returned :reload {
     reload called and Database.change never called
   }
-
-  // Whatever becomes of a SEND or a RESE, the next room's page inherits nothing.
-  claim if protocol.parse returned :send | :reset { draft.is_empty() }
 
   match protocol.parse(line, hotel.zone) {
     :pager(pager) => {

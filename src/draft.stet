@@ -107,6 +107,9 @@ pub fn Draft.set_hold(edit self, until: Moment?) fails Refusal {
   claim succeeds == (old self).can_hold(until)
   claim self == (old self).after_hold(until)
 
+  // A refused HOLD never leaves a draft that SEND would send.
+  claim if fails { @is_barred }
+
   if until is none {
     @is_barred = true
     fail Refusal.invalid_time
