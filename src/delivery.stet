@@ -221,5 +221,8 @@ fn finish(edit state: State, edit tx: Tx, attendant: Text, receipt: Receipt) {
   }
 
   state.remove_delivered(receipt)
+
+  // This change removes the attendant's one job, so there's no other to look for. `ensure_job`
+  // would depend on whether that job has gone yet, which the library doesn't promise.
   if state.first_in_line(attendant) is not none { Deliveries {}.add(edit tx, attendant, attendant) }
 }

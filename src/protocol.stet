@@ -38,6 +38,8 @@ pub fn parse(line: [u8], local: Zone) -> Command fails Refusal {
 
   (name, argument) = cut_word(line)
   if not name.all(byte => byte.is_letter()) {
+    // A desk that writes `HOLD:2701…` wants a hold. As an unknown command it would bar nothing, and
+    // the page would go out at once. It can't reach the match, which ignores the rest of the word.
     if name.starts_with_no_case_ascii("HOLD") { return :hold(none) }
     fail Refusal.unknown_command
   }

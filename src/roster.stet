@@ -45,6 +45,8 @@ pub fn parse(contents: [u8]) -> Roster fails BadLine {
   Roster { attendants }
 }
 
+// There can be several, since a tool that takes a file's mark for text adds its own when it saves.
+// Any that was left would become part of the first line, and make it a bad one.
 fn without_byte_order_marks(contents: [u8]) -> [u8] {
   var rest = contents
   while rest.strip_prefix("\u{feff}") is some(after) { rest = after }
