@@ -1,4 +1,5 @@
 # Notes
+A page that's due waits *in line* for its attendant's outbox. *Releasing* a held page puts it in line.
 
 ## Rules that must always hold
 1. When my send is accepted, each pager that was accepted gets exactly one page, and no other does,
